@@ -1,0 +1,26 @@
+// The instruments that signals pass through.
+import ./numbers { Number }
+
+pub type Serial = Text
+pub type Kind = sensor | amplifier | recorder
+
+// What every recorder puts out.
+pub const counts = "counts"
+
+// Each of a model's paths carries one signal from an input to an output, and multiplies it by the
+// gain. A three-component sensor has three.
+pub data Model {
+  name: Text,
+  kind: Kind,
+  input_unit: Text,
+  output_unit: Text,
+  gain: Number,
+  paths: List<Text>,
+}
+
+// One path of one instrument.
+pub data Link { serial: Serial, path: Text }
+
+pub Link is Shown {
+  fn text(self) -> Text { "{@serial}:{@path}" }
+}
