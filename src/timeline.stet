@@ -1,0 +1,52 @@
+// Divides a channel's life into periods with constant properties.
+import ./chain { Stage }
+import ./numbers { Number }
+
+// All that affects a channel's readings. The stages end at the recorder.
+pub data Setup { rate: Number, stages: List<Stage> } where stages.size > 0
+
+// A period includes its start and not its end. It has no end if it's still going on.
+pub data Period { start: Moment, end: Moment?, setup: Setup }
+
+pub type Timeline { pub readonly periods: List<Period> = [] }
+  // No period is empty.
+  claim every period in @periods {
+    if period.end is some(end) { period.start < end }
+  }
+
+  // Periods never overlap: each has ended by the time that any later one starts.
+  claim every later in 0..@periods.size {
+    every earlier in 0..later {
+      @periods[earlier].end is some(end) and end <= @periods[later].start
+    }
+  }
+
+  // A period never follows straight on from one with the same setup.
+  claim every i in 1..@periods.size {
+    @periods[i - 1].end != @periods[i].start or @periods[i - 1].setup != @periods[i].setup
+  }
+
+pub fn Timeline.new() -> Timeline { Timeline {} }
+
+// Says what the setup is from `now` on, which is none while the channel isn't recorded.
+pub fn Timeline.update(edit self, now: Moment, take setup: Setup?) {
+  require if @periods.last() is some(last) { (last.end else last.start) < now }
+
+  // The past is left as it was, and from now on the channel has this setup and no other.
+  claim every time: Moment, other: Setup {
+    @has(time, other) == if time < now { (old self).has(time, other) } else { old setup == other }
+  }
+
+  if @periods.last() is some(last) and last.end is none {
+    if setup == last.setup { return }
+    @periods[@periods.size - 1].end = now
+  }
+
+  if take setup is some(next) { @periods.push(Period { start: now, end: none, setup: next }) }
+}
+
+spec fn Timeline.has(self, time: Moment, setup: Setup) -> Bool {
+  any period in @periods {
+    period.setup == setup and period.start <= time and if period.end is some(end) { time < end }
+  }
+}
