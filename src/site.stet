@@ -1,0 +1,105 @@
+// What is installed at one station at one moment, and how it's wired.
+import ./equipment { Link, Serial }
+import ./numbers { Number }
+
+// The path of a recorder that a channel's samples come from.
+pub data Recording { link: Link, rate: Number }
+
+pub type Site {
+  pub readonly installed: Set<Serial> = Set(),
+
+  // For each input with a cable in it, the output at the cable's other end. An output can feed
+  // several inputs.
+  pub readonly cables: Map<Link, Link> = Map(),
+  pub readonly channels: Map<Text, Recording> = Map(),
+}
+  // No cable or channel is attached to an instrument that isn't here.
+  claim every target, source in @cables {
+    @installed.has(target.serial) and @installed.has(source.serial)
+  }
+
+  claim every _, recording in @channels { @installed.has(recording.link.serial) }
+
+// Why a step can't have happened as the log says.
+pub type Refusal =
+  | not_here(Serial)
+  | input_taken(target: Link, source: Link)
+  | cable_loop(source: Link, target: Link)
+  | no_cable(source: Link, target: Link)
+  | already_recording(channel: Text)
+  | not_recording(channel: Text)
+
+pub fn Site.new() -> Site { Site {} }
+
+pub fn Site.install(edit self, serial: Serial) { @installed.add(serial) }
+
+// Its cables go with it, and so do the channels that it records.
+pub fn Site.remove(edit self, serial: Serial) {
+  @check_is_here(serial)
+  @cables.retain((target, source) => target.serial != serial and source.serial != serial)
+  @channels.retain((_, recording) => recording.link.serial != serial)
+  @installed.swap_remove(serial)
+}
+
+pub fn Site.plug(edit self, source: Link, target: Link) {
+  @check_is_here(source.serial)
+  @check_is_here(target.serial)
+  if @cables.get(target) is some(other) { fail Refusal.input_taken(target, other) }
+  if @route_to(source).has(target) { fail Refusal.cable_loop(source, target) }
+  @cables[target] = source
+}
+
+pub fn Site.unplug(edit self, source: Link, target: Link) {
+  if @cables.get(target) != source { fail Refusal.no_cable(source, target) }
+  @cables.swap_remove(target)
+}
+
+pub fn Site.record(edit self, channel: Str, recording: Recording) {
+  @check_is_here(recording.link.serial)
+  if @channels.has(channel) { fail Refusal.already_recording(channel) }
+  @channels[channel] = recording
+}
+
+pub fn Site.stop(edit self, channel: Str) {
+  if @channels.swap_remove(channel) is none { fail Refusal.not_recording(channel) }
+}
+
+// Lists the links that a signal passes through, up to and including `last`. This ends because
+// `plug` refuses to close a loop.
+pub fn Site.route_to(self, last: Link) -> List<Link> {
+  // The route follows the cables, and goes back as far as they do.
+  claim result.size > 0 and result[result.size - 1] == last and not @cables.has(result[0])
+  claim every i in 1..result.size { @cables.get(result[i]) == result[i - 1] }
+
+  // It never leaves the station.
+  claim if @installed.has(last.serial) {
+    every link in result { @installed.has(link.serial) }
+  }
+
+  var route: List<Link> = [last]
+  while @cables.get(route[route.size - 1]) is some(source) {
+    invariant route.size > 0 and route[0] == last
+    invariant every i in 1..route.size { @cables.get(route[i - 1]) == route[i] }
+
+    route.push(source)
+  }
+
+  route.reversed()
+}
+
+fn Site.check_is_here(self, serial: Serial) {
+  if not @installed.has(serial) { fail Refusal.not_here(serial) }
+}
+
+pub Refusal is Shown {
+  fn text(self) -> Text {
+    match self {
+      :not_here(serial) => "{serial} isn't installed at this station"
+      :input_taken(target, source) => "{source} is already plugged into {target}"
+      :cable_loop(source, target) => "plugging {source} into {target} would make a loop"
+      :no_cable(source, target) => "{source} isn't plugged into {target}"
+      :already_recording(channel) => "{channel} is already being recorded, so stop it first"
+      :not_recording(channel) => "{channel} isn't being recorded"
+    }
+  }
+}
