@@ -1,0 +1,135 @@
+// Splits a log into lines such as `record HHZ Q1:1 rate=100`, and reads the values in them.
+import shlex
+import time
+import ./numbers { Number }
+
+pub data LogFile { name: Text, contents: List<u8> }
+pub data Place { file: Text, line: Int }
+pub data Mistake { place: Place, message: Text }
+pub data Mistakes { list: List<Mistake> }
+
+// A word that may be given is in brackets.
+pub table Keyword | usage: Str {
+  sensor          | "MODEL input=UNIT output=UNIT gain=NUMBER [paths=A,B,C]"
+  amplifier       | "MODEL input=UNIT output=UNIT gain=NUMBER [paths=A,B,C]"
+  recorder        | "MODEL input=UNIT gain=NUMBER [paths=A,B,C]"
+  instrument      | "SERIAL model=MODEL"
+  station         | "CODE [name=TEXT] [latitude=DEGREES] [longitude=DEGREES] [elevation=METERS]"
+  calibration     | "TIME SERIAL:PATH gain=NUMBER [note=TEXT]"
+  visit           | "TIME STATION [note=TEXT]"
+  install         | "SERIAL..."
+  remove          | "SERIAL..."
+  swap            | "OLD_SERIAL NEW_SERIAL"
+  plug            | "FROM_SERIAL:PATH TO_SERIAL:PATH"
+  unplug          | "FROM_SERIAL:PATH TO_SERIAL:PATH"
+  record          | "CHANNEL SERIAL:PATH rate=NUMBER"
+  stop            | "CHANNEL..."
+}
+
+pub data Line { place: Place, keyword: Keyword, operands: List<Text>, settings: Map<Text, Text> }
+
+const name_characters = ascii_set_where(c => c.is_letter() or c.is_digit() or c is '.' | '-' | '_')
+
+// Leaves out blank lines and comments.
+pub fn split(files: [LogFile]) -> List<Line> {
+  var lines = List<Line>(), mistakes = List<Mistake>()
+  for file in files {
+    contents = file.contents.strip_prefix("\u{feff}") else file.contents[..]
+    for index, bytes in contents.split('\n').list() {
+      line = split_line(Place { file: file.name, line: index + 1 }, bytes) catch mistake {
+        mistakes.push(mistake)
+        continue
+      }
+
+      if take line is some(found) { lines.push(found) }
+    }
+  }
+
+  fail_if_any(mistakes)
+  lines
+}
+
+pub fn fail_if_any(take mistakes: List<Mistake>) {
+  if not mistakes.is_empty() { fail Mistakes { list: mistakes } }
+}
+
+fn split_line(place: Place, bytes: [u8]) -> Line? {
+  text = bytes.trim().utf8() else fail place.mistake("this line isn't UTF-8")
+  words = shlex.split(text, skip_comments: true)
+    else fail place.mistake("a quote isn't closed, or the line ends in a backslash")
+  first = try words.first()
+  keyword = Keyword.from_name(first) else fail place.mistake("a line can't begin with {first}")
+
+  var line = Line { place, keyword, operands: [], settings: Map() }
+  for word in words[1..] {
+    (key, some(value)) = word.cut('=') else {
+      line.operands.push(word)
+      continue
+    }
+
+    if not keyword.takes(key) { fail line.misuse("unexpected {key}=") }
+    if line.settings.has(key) { fail place.mistake("{key}= is given twice") }
+    line.settings[key] = value
+  }
+
+  line
+}
+
+fn Keyword.takes(self, key: Str) -> Bool {
+  @usage.words().any(word => word.trim_prefix("[").starts_with("{key}="))
+}
+
+pub fn Place.mistake(self, take message: Text) -> Mistake { Mistake { place: self, message } }
+
+pub fn Line.mistake(self, take message: Text) -> Mistake { @place.mistake(message) }
+
+pub fn Line.misuse(self, problem: Str = "wrong number of words") -> Mistake {
+  @mistake("{problem}, expected: {@keyword.name} {@keyword.usage}")
+}
+
+pub fn Line.required(self, key: Str) -> Text {
+  value = @settings.get(key) else fail @misuse("{key}= is missing")
+  if value.is_blank() { fail @mistake("{key}= is empty") }
+  value
+}
+
+pub fn Line.number(self, key: Str) -> Number {
+  text = @required(key)
+  Number.read(text) else fail @mistake("{key}={text} is zero, out of range or not a number")
+}
+
+// Names become the names of files, so they have only characters that are safe there.
+pub fn Line.name(self, word: Str) -> Text {
+  if word.get(0) is some(first)
+      and (first.is_letter() or first.is_digit())
+      and word.bytes.all(c => name_characters.has(c)) {
+    return word
+  }
+
+  fail @mistake("\"{word}\" isn't a name: use A-Z, a-z and 0-9, and after the first also . - _")
+}
+
+pub fn Line.time(self, word: Str) -> Moment {
+  read_time(word) else fail @mistake("{word} isn't a time such as 2024-03-09 or 2024-03-09T14:30")
+}
+
+// Reads a date, which may be followed by a time of day to the minute or second, and then an offset.
+fn read_time(text: Str) -> Moment? {
+  (date, some(rest)) = text.cut('T') else return time.Date.parse(text)?.start_of_day()
+  clock = rest[..rest.bytes.find_where(c => c is 'Z' | '+' | '-') else rest.size]
+  if clock.size is not 5 | 8 { return none }
+
+  seconds = if clock.size == 5 { ":00" } else { "" }
+  offset = if clock == rest { "Z" } else { rest[clock.size..] }
+  time.parse("{date}T{clock}{seconds}{offset}")
+}
+
+pub fn time_text(moment: Moment) -> Text { "{time.Timestamp.of(moment)}" }
+
+pub Place is Shown {
+  fn text(self) -> Text { "{@file}:{@line}" }
+}
+
+pub Mistake is Shown {
+  fn text(self) -> Text { "{@place}: {@message}" }
+}
