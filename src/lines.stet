@@ -49,7 +49,17 @@ pub fn split(files: [LogFile]) -> List<Line> {
   lines
 }
 
-pub fn fail_if_any(take mistakes: List<Mistake>) {
+// Carries on past a line with a mistake, and then fails with all that were found.
+pub fn read_each(log: [Line], read_line: fn(Line) fails Mistake) {
+  var mistakes = List<Mistake>()
+  for line in log {
+    read_line(line) catch mistake { mistakes.push(mistake) }
+  }
+
+  fail_if_any(mistakes)
+}
+
+fn fail_if_any(take mistakes: List<Mistake>) {
   if not mistakes.is_empty() { fail Mistakes { list: mistakes } }
 }
 

@@ -1,0 +1,110 @@
+// The models, instruments and stations that a log describes.
+import ./equipment { Kind, Link, Model, Serial }
+import ./lines { Line, Mistake, Place }
+
+pub data Station { code: Text, name: Text?, latitude: F64?, longitude: F64?, elevation: F64? }
+
+pub type Catalog {
+  models: Map<Text, Model> = Map(),
+  pub readonly model_names: Map<Serial, Text> = Map(),
+  pub readonly stations: Map<Text, Station> = Map(),
+
+  // Where each name was described. Names are in lower case here, since two that differ only in case
+  // would share a file on some disks.
+  places: Map<(Category, Text), Place> = Map(),
+}
+
+type Category = model | instrument | station
+
+// Descriptions may come in any order, and in any file.
+pub fn read(log: [Line]) -> Catalog {
+  var catalog = Catalog {}
+  lines.read_each(log, line => {
+    if Kind.from_name(line.keyword.name) is some(kind) { catalog.add_model(line, kind) }
+    if line.keyword is :station { catalog.add_station(line) }
+  })
+
+  lines.read_each(log, line => if line.keyword is :instrument { catalog.add_instrument(line) })
+  catalog
+}
+
+pub fn Catalog.model_of(self, serial: Serial) -> read Model { @models[@model_names[serial]] }
+
+pub fn Catalog.station_code(self, line: Line, word: Str) -> Text {
+  if not @stations.has(word) { fail line.mistake("no station {word} is described") }
+  word
+}
+
+pub fn Catalog.serial(self, line: Line, word: Str) -> Serial {
+  if not @model_names.has(word) { fail line.mistake("no instrument {word} is described") }
+  word
+}
+
+// Reads SERIAL:PATH, or just SERIAL for an instrument with one path.
+pub fn Catalog.link(self, line: Line, word: Str) -> Link {
+  (written_serial, written_path) = word.cut(':')
+  serial = @serial(line, written_serial)
+  paths = @model_of(serial).paths
+  if written_path is none and paths is [only] { return Link { serial, path: only } }
+  if written_path is some(path) and paths.has(path) { return Link { serial, path } }
+  fail line.mistake("{word} has to name one of the paths of {serial}: {paths.join(", ")}")
+}
+
+fn Catalog.add_model(edit self, line: Line, kind: Kind) {
+  name = @new_name(line, :model)
+  paths = (line.settings.get("paths") else "1").split(',').map(path => line.name(path))
+  if Set.of(paths).size < paths.size { fail line.mistake("a path is listed twice") }
+
+  @models[name] = Model {
+    name,
+    kind,
+    input_unit: line.required("input"),
+    output_unit: if kind is :recorder { equipment.counts } else { line.required("output") },
+    gain: line.number("gain"),
+    paths,
+  }
+}
+
+fn Catalog.add_instrument(edit self, line: Line) {
+  serial = @new_name(line, :instrument)
+  model = line.required("model")
+  if not @models.has(model) { fail line.mistake("no model {model} is described") }
+  @model_names[serial] = model
+}
+
+fn Catalog.add_station(edit self, line: Line) {
+  code = @new_name(line, :station)
+  @stations[code] = Station {
+    code,
+    name: line.settings.get("name"),
+    latitude: degrees(line, "latitude", 90.0),
+    longitude: degrees(line, "longitude", 180.0),
+    elevation: coordinate(line, "elevation"),
+  }
+}
+
+fn Catalog.new_name(edit self, line: Line, category: Category) -> Text {
+  [word] = line.operands else fail line.misuse()
+  name = line.name(word)
+  key = (category, name.lower_ascii())
+  if @places.get(key) is some(place) {
+    fail line.mistake("{category.name} {name} is already described at {place}")
+  }
+
+  @places[key] = line.place
+  name
+}
+
+fn coordinate(line: Line, key: Str) -> F64? {
+  text = try line.settings.get(key)
+  text.to_float() else fail line.mistake("{key}={text} isn't a number")
+}
+
+fn degrees(line: Line, key: Str, limit: F64) -> F64? {
+  angle = try coordinate(line, key)
+  if angle.abs() > limit {
+    fail line.mistake("{key} has to be from -{limit} to {limit}")
+  }
+
+  angle
+}
