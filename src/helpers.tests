@@ -7,3 +7,24 @@ pub fn mistakes_in(work: fn() fails Mistakes) -> Text {
   work() catch mistakes { return mistakes.list.map(mistake => "{mistake}").join("\n") }
   ""
 }
+
+// Descriptions for tests to share, to go in a file of their own before the dated lines.
+pub const descriptions = """
+  sensor ONE input=m/s output=V gain=100 paths=Z
+  sensor THREE input=m/s output=V gain=200 paths=Z,N,E
+  amplifier AMP input=V output=V gain=10
+  recorder REC input=V gain=1000 paths=1,2
+  instrument S1 model=ONE
+  instrument S2 model=ONE
+  instrument T1 model=THREE
+  instrument A1 model=AMP
+  instrument A2 model=AMP
+  instrument R1 model=REC
+  instrument R2 model=REC
+  station EAST
+  station WEST
+  """
+
+pub fn described_log(text: Str) -> List<LogFile> {
+  [LogFile { name: "descriptions", contents: copy descriptions.bytes }] + log(text)
+}

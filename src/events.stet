@@ -1,0 +1,134 @@
+// The dated part of a log: calibrations, and the steps of each visit.
+import ./catalog { Catalog }
+import ./equipment { Link, Serial }
+import ./lines { Line, Place }
+import ./numbers { Number }
+import ./site { Recording }
+
+pub type Step =
+  | install(Serial)
+  | remove(Serial)
+  | swap(outgoing: Serial, incoming: Serial)
+  | plug(source: Link, target: Link)
+  | unplug(source: Link, target: Link)
+  | record(channel: Text, Recording)
+  | stop(channel: Text)
+
+pub type Action = calibrate(Link, gain: Number) | work(station: Text, Step)
+
+pub data Event { time: Moment, place: Place, note: Text?, action: Action }
+
+data Visit { time: Moment, station: Text, note: Text? }
+
+// Returns the events in order of time. Those with the same time stay in the order of the log.
+pub fn read(log: [Line], catalog: Catalog) -> List<Event> {
+  var events = List<Event>(), calibrated_at = Map<(Link, Moment), Place>()
+
+  // If a visit's own line has a mistake, `visit` is none, but its steps aren't blamed for that.
+  var visit: Visit? = none, file_of_visit: Text? = none
+  lines.read_each(log, line => match line.keyword {
+    :sensor | :amplifier | :recorder | :instrument | :station => file_of_visit = none
+    :calibration => {
+      file_of_visit = none
+      events.push(read_calibration(line, catalog, edit calibrated_at))
+    }
+    :visit => {
+      file_of_visit = line.place.file
+      visit = none
+      visit = read_visit(line, catalog)
+    }
+    :install | :remove | :swap | :plug | :unplug | :record | :stop => {
+      if file_of_visit != line.place.file {
+        fail line.mistake("{line.keyword.name} has to follow a visit, or another of its steps")
+      }
+
+      for step in read_steps(line, catalog) {
+        Visit { time, station, note } = visit else break
+        events.push(Event { time, place: line.place, note, action: :work(station, step) })
+      }
+    }
+  })
+
+  events.sort_by_int(event => event.time.micros())
+  events
+}
+
+fn read_calibration(
+  line: Line,
+  catalog: Catalog,
+  edit calibrated_at: Map<(Link, Moment), Place>,
+) -> Event {
+  [time_word, link_word] = line.operands else fail line.misuse()
+  time = line.time(time_word)
+  link = catalog.link(line, link_word)
+  action = Action.calibrate(link, line.number("gain"))
+  if calibrated_at.get((link, time)) is some(place) {
+    fail line.mistake("{link} already has a calibration for this time, at {place}")
+  }
+
+  calibrated_at[(link, time)] = line.place
+  Event { time, place: line.place, note: line.settings.get("note"), action }
+}
+
+fn read_visit(line: Line, catalog: Catalog) -> Visit {
+  [time, station] = line.operands else fail line.misuse()
+  Visit {
+    time: line.time(time),
+    station: catalog.station_code(line, station),
+    note: line.settings.get("note"),
+  }
+}
+
+fn read_steps(line: Line, catalog: Catalog) -> List<Step> {
+  words = line.operands
+  match (line.keyword, words[..]) {
+    (:install, [_, ..]) => words.map(word => Step.install(catalog.serial(line, word)))
+    (:remove, [_, ..]) => words.map(word => Step.remove(catalog.serial(line, word)))
+    (:stop, [_, ..]) => words.map(word => Step.stop(word))
+    (:swap, [outgoing, incoming]) => [read_swap(line, catalog, outgoing, incoming)]
+    (:plug, [from, to]) => [:plug(read_output(line, catalog, from), read_input(line, catalog, to))]
+    (:unplug, [from, to]) => {
+      [:unplug(read_output(line, catalog, from), read_input(line, catalog, to))]
+    }
+    (:record, [channel, link]) => [:record(line.name(channel), read_recording(line, catalog, link))]
+    else => fail line.misuse()
+  }
+}
+
+fn read_swap(line: Line, catalog: Catalog, outgoing: Str, incoming: Str) -> Step {
+  kind = catalog.model_of(catalog.serial(line, outgoing)).kind
+  if catalog.model_of(catalog.serial(line, incoming)).kind != kind {
+    fail line.mistake("{outgoing} can only be swapped for another {kind.name}")
+  }
+
+  :swap(outgoing, incoming)
+}
+
+fn read_output(line: Line, catalog: Catalog, word: Str) -> Link {
+  link = catalog.link(line, word)
+  if catalog.model_of(link.serial).kind is :recorder {
+    fail line.mistake("{link.serial} is a recorder, so no cable can lead from it")
+  }
+
+  link
+}
+
+fn read_input(line: Line, catalog: Catalog, word: Str) -> Link {
+  link = catalog.link(line, word)
+  if catalog.model_of(link.serial).kind is :sensor {
+    fail line.mistake("{link.serial} is a sensor, so no cable can lead into it")
+  }
+
+  link
+}
+
+fn read_recording(line: Line, catalog: Catalog, word: Str) -> Recording {
+  link = catalog.link(line, word)
+  if catalog.model_of(link.serial).kind is not :recorder {
+    fail line.mistake("{link.serial} isn't a recorder")
+  }
+
+  rate = line.number("rate")
+  if rate.digits < 0 { fail line.mistake("a rate can't be negative") }
+  Recording { link, rate }
+}

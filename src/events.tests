@@ -1,0 +1,69 @@
+import ./helpers { described_log, log, mistakes_in }
+import ./lines { LogFile }
+
+fn events_of(files: [LogFile]) -> List<Event> {
+  all_lines = lines.split(files)
+  read(all_lines, catalog.read(all_lines))
+}
+
+fn mistakes(text: Str) -> Text { mistakes_in(() => _ = events_of(described_log(text))) }
+
+test "events are in order of time, and then as they were written" {
+  events = events_of(described_log("""
+    visit 2024-01-02 EAST note=Ash
+      remove S1 R1
+    calibration 2024-01-02 S1 gain=99
+    visit 2024-01-01 EAST
+      install S1
+    """))
+  expect events.map(event => event.place.line) == [5, 2, 2, 3]
+  expect events[1].action == :work("EAST", :remove("S1")) and events[1].note == "Ash"
+  expect events[2].action == :work("EAST", :remove("R1"))
+  expect events[3].action is :calibrate(Link { serial: "S1", path: "Z" }, _)
+}
+
+test "a step belongs to the visit just above it, in the same file" {
+  message = "install has to follow a visit, or another of its steps"
+  expect mistakes("install S1") == "log:1: {message}"
+  expect mistakes("visit 2024-01-01 EAST\nstation NEW\ninstall S1") == "log:3: {message}"
+
+  next_file = LogFile { name: "next", contents: copy "install S1".bytes }
+  expect mistakes_in(() => _ = events_of(described_log("visit 2024-01-01 EAST") + [next_file]))
+    == "next:1: {message}"
+}
+
+test "a faulty visit's steps are only blamed for their own mistakes" {
+  expect mistakes("visit 2024-01-01 NORTH\ninstall S1\ninstall S9")
+    == "log:1: no station NORTH is described\nlog:3: no instrument S9 is described"
+}
+
+test "a step has to suit its instruments" {
+  expect mistakes("""
+    visit 2024-01-01 EAST
+      plug R1:1 A1
+      plug A1 S1
+      plug T1 A1
+      swap S1 A1
+      record HHZ A1 rate=100
+      record HHZ R1:1 rate=-1
+      install
+    """)
+    == """
+      log:2: R1 is a recorder, so no cable can lead from it
+      log:3: S1 is a sensor, so no cable can lead into it
+      log:4: T1 has to name one of the paths of T1: Z, N, E
+      log:5: S1 can only be swapped for another sensor
+      log:6: A1 isn't a recorder
+      log:7: a rate can't be negative
+      log:8: wrong number of words, expected: install SERIAL...
+      """
+}
+
+test "a path has one calibration at a time" {
+  expect mistakes("""
+    calibration 2024-01-01 T1:Z gain=1
+    calibration 2024-01-01 T1:N gain=2
+    calibration 2024-01-01T01:00+01:00 T1:Z gain=3
+    """)
+    == "log:3: T1:Z already has a calibration for this time, at log:1"
+}
