@@ -23,6 +23,8 @@ pub type Site {
 // Why a step can't have happened as the log says.
 pub type Refusal =
   | not_here(Serial)
+  | already_installed(Serial, station: Text)
+  | no_such_path(Link)
   | input_taken(target: Link, source: Link)
   | cable_loop(source: Link, target: Link)
   | no_cable(source: Link, target: Link)
@@ -39,6 +41,39 @@ pub fn Site.remove(edit self, serial: Serial) {
   @cables.retain((target, source) => target.serial != serial and source.serial != serial)
   @channels.retain((_, recording) => recording.link.serial != serial)
   @installed.swap_remove(serial)
+}
+
+// The incoming instrument, which has these paths, takes over each cable and channel by its path.
+pub fn Site.swap(edit self, outgoing: Serial, incoming: Serial, paths: [Text]) {
+  claim every serial in @installed { serial == incoming or (old @installed).has(serial) }
+  claim if succeeds and incoming != outgoing { not @installed.has(outgoing) }
+
+  var swapped = Site.new()
+  @check_is_here(outgoing)
+  for serial in @installed {
+    swapped.install(if serial == outgoing { incoming } else { serial })
+  }
+
+  for target, source in @cables {
+    swapped.plug(
+      successor(source, outgoing, incoming, paths),
+      successor(target, outgoing, incoming, paths),
+    )
+  }
+
+  for channel, recording in @channels {
+    link = successor(recording.link, outgoing, incoming, paths)
+    swapped.record(channel, Recording { ..recording, link })
+  }
+
+  self = swapped
+}
+
+fn successor(link: Link, outgoing: Serial, incoming: Serial, paths: [Text]) -> Link {
+  if link.serial != outgoing { return link }
+  next = Link { serial: incoming, path: link.path }
+  if not paths.has(link.path) { fail Refusal.no_such_path(next) }
+  next
 }
 
 pub fn Site.plug(edit self, source: Link, target: Link) {
@@ -95,6 +130,8 @@ pub Refusal is Shown {
   fn text(self) -> Text {
     match self {
       :not_here(serial) => "{serial} isn't installed at this station"
+      :already_installed(serial, station) => "{serial} is still installed at {station}"
+      :no_such_path(link) => "{link.serial} has no path {link.path} to take over"
       :input_taken(target, source) => "{source} is already plugged into {target}"
       :cable_loop(source, target) => "plugging {source} into {target} would make a loop"
       :no_cable(source, target) => "{source} isn't plugged into {target}"

@@ -33,6 +33,21 @@ test "an instrument's cables and channels are removed with it" {
   expect site.channels.is_empty()
 }
 
+test "a swap hands over cables and channels" {
+  var site = wired_site()
+  site.swap("A", "A2", ["1", "2"])
+  site.swap("R", "R2", ["1"])
+  expect site.installed == Set.of(["S", "A2", "B", "R2"])
+  expect site.route_to(site.channels["EHZ"].link) == [link("S"), link("A2"), link("R2")]
+}
+
+test "a swap needs each path that's in use, and no others" {
+  var site = wired_site()
+  expect site.swap(each("S", "A", "R"), "X", ["Z"]) fails :no_such_path(_)
+  expect site.swap("Y", "X", ["1"]) fails :not_here("Y")
+  site.swap("B", "X", ["Z"])
+}
+
 test "impossible wiring is refused" {
   var site = wired_site()
   expect site.plug(link("X"), link("B")) fails :not_here("X")

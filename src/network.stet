@@ -1,0 +1,106 @@
+// The whole observatory at one moment: where each instrument is, and what its gains are.
+import ./catalog { Catalog }
+import ./chain { Stage }
+import ./equipment { Link, Serial }
+import ./events { Action, Step }
+import ./numbers { Number }
+import ./site { Refusal, Site }
+import ./timeline { Setup }
+
+pub type Network {
+  pub readonly sites: Map<Text, Site> = Map(),
+  pub readonly whereabouts: Map<Serial, Text> = Map(),
+  calibrated_gains: Map<Link, Number> = Map(),
+}
+  // An instrument is installed only at the one station that `whereabouts` has for it.
+  claim every station, site in @sites {
+    every serial in site.installed { @whereabouts.get(serial) == station }
+  }
+
+pub fn Network.new() -> Network { Network {} }
+
+pub fn Network.apply(edit self, action: Action, catalog: Catalog) {
+  match action {
+    :calibrate(link, gain) => @calibrated_gains[link] = gain
+    :work(station, step) => @work(station, step, catalog)
+  }
+}
+
+fn Network.work(edit self, station: Text, step: Step, catalog: Catalog) {
+  if not @sites.has(station) { @sites[station] = Site.new() }
+  match step {
+    :install(serial) => {
+      @check_is_free(serial)
+      @sites[station].install(serial)
+      @whereabouts[serial] = station
+    }
+    :remove(serial) => {
+      @sites[station].remove(serial)
+      @whereabouts.swap_remove(serial)
+    }
+    :swap(outgoing, incoming) => {
+      @check_is_free(incoming)
+      @sites[station].swap(outgoing, incoming, catalog.model_of(incoming).paths)
+      @whereabouts.swap_remove(outgoing)
+      @whereabouts[incoming] = station
+    }
+    :plug(source, target) => @sites[station].plug(source, target)
+    :unplug(source, target) => @sites[station].unplug(source, target)
+    :record(channel, recording) => @sites[station].record(channel, recording)
+    :stop(channel) => @sites[station].stop(channel)
+  }
+}
+
+fn Network.check_is_free(self, serial: Serial) {
+  if @whereabouts.get(serial) is some(station) { fail Refusal.already_installed(serial, station) }
+}
+
+// Returns none if the channel isn't being recorded.
+pub fn Network.setup(self, station: Text, channel: Text, catalog: Catalog) -> Setup? {
+  claim (result is not none) == (@sites.has(station) and @sites[station].channels.has(channel))
+  claim if result is some(found) {
+    every stage in found.stages { @whereabouts.get(stage.link.serial) == station }
+  }
+
+  site = try @sites.get(station)
+  recording = try site.channels.get(channel)
+  stages = site.route_to(recording.link).map(link => @stage(link, catalog))
+  Setup { rate: recording.rate, stages }
+}
+
+fn Network.stage(self, link: Link, catalog: Catalog) -> Stage {
+  model = catalog.model_of(link.serial)
+  Stage {
+    link,
+    model: model.name,
+    kind: model.kind,
+    input_unit: model.input_unit,
+    output_unit: model.output_unit,
+    gain: @calibrated_gains.get(link) else model.gain,
+  }
+}
+
+// No instrument is at two stations at once.
+pub proof fn is_in_one_place(network: Network, serial: Serial, here: Text, there: Text) {
+  require network.sites.has(here), network.sites.has(there), here != there
+
+  claim not (network.sites[here].installed.has(serial)
+    and network.sites[there].installed.has(serial))
+}
+
+// Nor do two stations' channels ever have an instrument in common at one moment.
+pub proof fn chains_share_nothing(
+  network: Network,
+  catalog: Catalog,
+  here: (Text, Text),
+  there: (Text, Text),
+) {
+  require here.0 != there.0
+
+  claim if network.setup(here.0, here.1, catalog) is some(ours)
+      and network.setup(there.0, there.1, catalog) is some(theirs) {
+    every our in ours.stages {
+      every their in theirs.stages { our.link.serial != their.link.serial }
+    }
+  }
+}
