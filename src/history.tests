@@ -1,0 +1,70 @@
+import ./helpers { described_log, mistakes_in }
+
+const opening = """
+  visit 2024-01-01 EAST
+    install T1 A1 R1
+    plug T1:Z A1
+    plug A1 R1:1
+    record HHZ R1:1 rate=100
+  """
+
+// Describes the periods of a log that begins with the opening visit.
+fn periods_after(text: Str) -> List<Text> {
+  history = read(described_log("{opening}\n{text}"))
+  history.periods().map(each => {
+    end = each.period.end.map(time => lines.time_text(time)[5..10] + "") else ""
+    stages = each.period.setup.stages.map(stage => "{stage.link}={stage.gain}").join(" ")
+    "{each.station} {each.channel} {lines.time_text(each.period.start)[5..10]}..{end} {stages}"
+  })
+}
+
+test "what doesn't affect a channel's readings doesn't begin a period" {
+  change = each(
+    "",
+    "unplug A1 R1:1\nplug A1 R1:1",
+    "stop HHZ\nrecord HHZ R1:1 rate=1e2",
+    "swap A1 A2\nvisit 2024-02-01 EAST\nswap A2 A1",
+    "install S1\nplug S1 R1:2",
+    "calibration 2024-03-01 T1:Z gain=200.0",
+    "calibration 2024-03-01 T1:N gain=5",
+    "calibration 2024-03-01 A2 gain=5",
+  )
+  expect periods_after("visit 2024-02-01 EAST\n{change}")
+    == ["EAST HHZ 01-01.. T1:Z=200 A1:1=10 R1:1=1000"]
+}
+
+test "what affects a channel's readings begins a period" {
+  (change, stages) = each(
+    ("swap A1 A2", "T1:Z=200 A2:1=10 R1:1=1000"),
+    ("unplug T1:Z A1\nplug T1:N A1", "T1:N=200 A1:1=10 R1:1=1000"),
+    ("stop HHZ\nrecord HHZ R1:1 rate=50", "T1:Z=200 A1:1=10 R1:1=1000"),
+    ("remove T1", "A1:1=10 R1:1=1000"),
+    ("calibration 2024-02-01 A1 gain=-10", "T1:Z=200 A1:1=-10 R1:1=1000"),
+  )
+  expect periods_after("visit 2024-02-01 EAST\n{change}")
+    == ["EAST HHZ 01-01..02-01 T1:Z=200 A1:1=10 R1:1=1000", "EAST HHZ 02-01.. {stages}"]
+}
+
+test "a change beyond a missing link doesn't begin a period" {
+  expect periods_after("unplug A1 R1:1\nvisit 2024-02-01 EAST\nswap T1 S1")
+    == ["EAST HHZ 01-01.. R1:1=1000"]
+}
+
+test "a calibration follows its instrument to the next station" {
+  expect periods_after("""
+    visit 2024-03-01 WEST
+      install T1 R1
+      plug T1:Z R1:2
+      record EHZ R1:2 rate=50
+    visit 2024-02-01 EAST
+      remove T1 R1
+    calibration 2024-02-15 T1:Z gain=190
+    """)
+    == ["EAST HHZ 01-01..02-01 T1:Z=200 A1:1=10 R1:1=1000", "WEST EHZ 03-01.. T1:Z=190 R1:2=1000"]
+}
+
+test "a step that can't have happened is reported with its line and time" {
+  log = described_log("visit 2024-02-01 WEST\ninstall A1\n{opening}")
+  expect mistakes_in(() => _ = read(log))
+    == "log:2: A1 is still installed at EAST (2024-02-01T00:00:00Z)"
+}
