@@ -27,10 +27,9 @@ pub fn Conversion.factor(self) -> LongNumber { @sensitivity.reciprocal() }
 pub fn response(stages: [Stage]) -> Response {
   require stages.size > 0
 
-  // Only a chain that starts at a sensor, and whose units all match, has a conversion.
-  claim (result is :converts(_)) == (stages[0].kind is :sensor and units_match(stages))
+  claim (result is :converts(_)) == is_sound(stages)
 
-  // Its sensitivity is the product of all the gains, for the unit that the sensor measures.
+  // The sensitivity is the product of all the gains, for the unit that the sensor measures.
   claim if result is :converts(conversion) {
     conversion.unit == stages[0].input_unit
       and conversion.sensitivity.digits.value()
@@ -50,8 +49,11 @@ pub fn response(stages: [Stage]) -> Response {
   :converts(Conversion { unit: stages[0].input_unit, sensitivity })
 }
 
-spec fn units_match(stages: [Stage]) -> Bool {
-  every i in 1..stages.size { stages[i - 1].output_unit == stages[i].input_unit }
+// The chain starts at a sensor, and its units all match.
+pub spec fn is_sound(stages: [Stage]) -> Bool {
+  stages.size > 0
+    and stages[0].kind is :sensor
+    and every i in 1..stages.size { stages[i - 1].output_unit == stages[i].input_unit }
 }
 
 pub Fault is Shown {
