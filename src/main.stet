@@ -1,25 +1,65 @@
-// The command line. The rules are in the other modules, which use no files.
+// The command line. Only this module and `output` use files.
 import cli
+import error
 import io
 import printf
-import ./history
+import system
+import ./history { History }
 import ./lines { LogFile, Mistakes }
+import ./output
 import ./reports
 
 // Expands a field log of instrument installations and swaps into dated channel descriptions.
 data Options { command: Command }
 
 type Command =
-  | check(logs: Logs)  // look for mistakes, and for periods with no conversion factor
+  | check(logs: Logs)         // look for mistakes, and for periods with no conversion factor
+  | build(logs: Logs, Build)  // do the same, and write the files
 
 type Logs = List<cli.File> where it.size > 0
 
+data Build {
+  out: cli.File,  // the folder to write, in place of an earlier build's
+}
+
+data NotSaved { reason: Text }
+
 Options is cli.Cli { command as "COMMAND" }
+Build is cli.Cli { out as "-o --out FOLDER" }
+
+fn read_history(logs: Logs) -> History {
+  history.read(logs.map(log => LogFile { name: "{log}", contents: io.read(log.path()) }))
+}
+
+fn save(found: History, folder: cli.File) {
+  output.save(found, folder.path()) catch failure {
+    reason = match failure {
+      output.ForeignFile(file) => "{folder} holds {file.name}, which no build wrote"
+      io.Error(e) => e.unquoted()
+      error.Error(e) => e.operator_message()
+    }
+
+    fail NotSaved { reason: "can't write the folder: {reason}" }
+  }
+}
+
+fn print_summary(found: History) {
+  for line in reports.summary(found) { Console.print(printf.replace_control_chars(line)) }
+}
 
 fn run(command: Command) {
-  :check(logs) = command
-  found = history.read(logs.map(log => LogFile { name: "{log}", contents: io.read(log.path()) }))
-  for line in reports.summary(found) { Console.print(printf.replace_control_chars(line)) }
+  // Nothing is saved unless the whole log was read without a mistake.
+  claim before output.save(_, _) { history.read returned _ }
+  claim if command is :check(_) { output.save never called }
+
+  match command {
+    :check(logs) => print_summary(read_history(logs))
+    :build(logs, build) => {
+      found = read_history(logs)
+      save(found, build.out)
+      print_summary(found)
+    }
+  }
 }
 
 fn main() -> u8 {
@@ -31,6 +71,7 @@ fn main() -> u8 {
         return 1
       }
       io.Error(e) => return io.report(2, "stationlog: {e}")
+      NotSaved(e) => return io.report(3, "stationlog: {system.unquoted_line(e.reason)}")
     }
   }
 

@@ -1,5 +1,7 @@
 // These tests run the real main on a simulated machine.
-import server/scenarios { CommandResult, run_command, write_file }
+import server/scenarios {
+  CommandResult, check_all_or_nothing, check_concurrent, read_file, run_command, write_file,
+}
 
 const equipment: [u8] = embed "../example/equipment.txt"
 const visits: [u8] = embed "../example/visits.txt"
@@ -44,6 +46,75 @@ test "an empty log has nothing in it" with scenarios {
     expect run_command("check empty").stdout
       == "0 stations, 0 instruments, 0 periods, 0 with no conversion factor\n"
   })
+}
+
+test "build writes the stations, the factors and the instruments" with scenarios {
+  with_example(() => {
+    expect run_command("build equipment visits --out o")
+      == CommandResult { stdout: example_summary }
+    expect read_file("o/factors.csv") is some(factors)
+      and factors.contains("\nRIM,HHZ,2024-01-08T14:00:00Z,,100,m/s,480000000,2.08333333333e-9,\n")
+    expect read_file("o/stations/FLNK.json") is some(station) and station.contains("North flank")
+    expect read_file("o/instruments/P-3.txt") is some(amplifier) and amplifier.contains("Lightning")
+  })
+}
+
+test "a build leaves nothing of the one before" with scenarios {
+  with_example(() => {
+    expect run_command("build equipment visits --out o").exit_code == 0
+    write_file("small", "station NEW")
+    expect run_command("build small --out o").exit_code == 0
+    expect read_file("o/stations/NEW.json") is not none
+    expect read_file("o/stations/RIM.json") is none and read_file("o/instruments/P-3.txt") is none
+  })
+}
+
+test "a log with a mistake leaves the last build as it was" with scenarios {
+  with_example(() => {
+    expect run_command("build equipment --out o").exit_code == 0
+    factors = read_file("o/factors.csv")
+    expect run_command("build equipment visits faulty --out o").exit_code == 1
+    expect read_file("o/factors.csv") == factors
+  })
+}
+
+test "a folder that holds someone's own file isn't replaced" with scenarios {
+  name = each("notes.txt", "instruments/notes.txt")
+  with_example(() => {
+    expect run_command("build equipment --out o").exit_code == 0
+    write_file("o/{name}", "mine")
+    expect run_command("build equipment visits --out o") == CommandResult {
+      exit_code: 3,
+      stderr: "stationlog: can't write the folder: o holds {name}, which no build wrote\n",
+    }
+
+    expect read_file("o/{name}") == "mine"
+  })
+}
+
+test "an input isn't replaced" with scenarios {
+  with_example(() => {
+    expect run_command("build equipment --out {each("equipment", ".")}").exit_code == 3
+    expect read_file("equipment") == equipment.utf8()
+  })
+}
+
+fn with_earlier_build(scene: fn()) {
+  files = [("old", "station A\nstation B".bytes), ("new", "station B name=New\nstation C".bytes)]
+  scenarios.run(main, autostart: false, files: files, () => {
+    expect run_command("build old --out o").exit_code == 0
+    scene()
+  })
+}
+
+test "whatever fails, the folder is the old one or the new one" with scenarios {
+  with_earlier_build(() => check_all_or_nothing("build new --out o"))
+}
+
+test "two builds at once act as if one ran after the other" with scenarios {
+  with_earlier_build(() => check_concurrent("build new --out o", "build old --out o", busy: [
+    "busy",
+  ]))
 }
 
 test "a damaged log is read or refused, without a panic" (position: u16, new_byte: u8?) {

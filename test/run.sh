@@ -6,6 +6,14 @@ example=$(dirname "$0")/../example
 "$PROGRAM" check "$example/equipment.txt" "$example/visits.txt" > printed
 grep -qF '12 periods, 2 with no conversion factor' printed
 
+"$PROGRAM" build "$example/equipment.txt" "$example/visits.txt" --out history > printed
+grep -qxF 'FLNK,BDF,2023-07-19T10:15:00Z,,50,Pa,16000,6.25e-5,' history/factors.csv
+
+# A second build replaces the first, and gives the same files whichever log comes first.
+cp -R history first
+"$PROGRAM" build "$example/visits.txt" "$example/equipment.txt" --out history > printed
+diff -r first history
+
 code=0
 "$PROGRAM" check "$example/visits.txt" 2> errors || code=$?
 test "$code" = 1
