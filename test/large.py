@@ -1,0 +1,98 @@
+#!/usr/bin/env python3
+# Builds a log of 300 stations and 30,000 visits, in which sensors move between stations and are
+# calibrated. It checks every row and station file against figures that it works out itself.
+import csv
+import datetime
+import decimal
+import json
+import os
+import random
+import subprocess
+import time
+from decimal import Decimal
+
+STATIONS, SPARES, VISITS = 300, 50, 30_000
+PATHS = "ZNE"
+AMPLIFIER_GAIN, RECORDER_GAIN = Decimal("-10.02"), Decimal("419430.4")
+FACTOR_ROUNDING = decimal.Context(prec=12, rounding=decimal.ROUND_HALF_EVEN)
+
+random.seed(1)
+sensors = [f"S{n}" for n in range(STATIONS + SPARES)]
+installed, spares = sensors[:STATIONS], sensors[STATIONS:]
+gains = {(sensor, path): Decimal(1200) for sensor in sensors for path in PATHS}
+periods = {(n, path): [] for n in range(STATIONS) for path in PATHS}
+entries = [
+    "sensor S input=m/s output=V gain=1200 paths=Z,N,E",
+    f"amplifier A input=V output=V gain={AMPLIFIER_GAIN} paths=Z,N,E",
+    f"recorder R input=V gain={RECORDER_GAIN} paths=Z,N,E",
+] + [f"instrument {sensor} model=S" for sensor in sensors]
+
+
+def time_text(hour):
+    moment = datetime.datetime(1990, 1, 1) + datetime.timedelta(hours=hour)
+    return f"{moment.isoformat()}Z"
+
+
+def begin_period(n, path, now):
+    sensor = installed[n]
+    periods[n, path].append((now, sensor, gains[sensor, path] * AMPLIFIER_GAIN * RECORDER_GAIN))
+
+
+for n in range(STATIONS):
+    entries += [f"station V{n}", f"instrument A{n} model=A", f"instrument R{n} model=R"]
+    visit = [f"visit {time_text(0)} V{n}", f"install S{n} A{n} R{n}"]
+    for path in PATHS:
+        visit += [f"plug S{n}:{path} A{n}:{path}", f"plug A{n}:{path} R{n}:{path}"]
+        visit += [f"record HH{path} R{n}:{path} rate=100"]
+        begin_period(n, path, time_text(0))
+    entries.append("\n".join(visit))
+
+for number in range(1, VISITS + 1):
+    n, spare, now = random.randrange(STATIONS), random.randrange(SPARES), time_text(2 * number)
+    entries.append(f"visit {now} V{n}\nswap {installed[n]} {spares[spare]}")
+    installed[n], spares[spare] = spares[spare], installed[n]
+    for path in PATHS:
+        begin_period(n, path, now)
+
+    sensor, path, now = random.choice(sensors), random.choice(PATHS), time_text(2 * number + 1)
+    gain = Decimal(random.randrange(11_990, 12_010)) / 10
+    entries.append(f"calibration {now} {sensor}:{path} gain={gain}")
+    is_changed = gain != gains[sensor, path]
+    gains[sensor, path] = gain
+    if is_changed and sensor in installed:
+        begin_period(installed.index(sensor), path, now)
+
+random.shuffle(entries)
+with open("log", "w") as log:
+    log.write("\n".join(entries))
+
+started = time.monotonic()
+subprocess.run([os.environ["PROGRAM"], "build", "log", "--out", "history"], check=True)
+print(f"built in {time.monotonic() - started:.1f} s")
+
+rows = {}
+with open("history/factors.csv") as table:
+    for row in csv.DictReader(table):
+        rows.setdefault((row["station"], row["channel"]), []).append(row)
+assert len(rows) == len(periods)
+
+
+def figures(period):
+    numbers = Decimal(period["sensitivity"]), Decimal(period["conversion_factor"])
+    return period["start"], period.get("end", ""), *numbers
+
+
+for n in range(STATIONS):
+    with open(f"history/stations/V{n}.json") as file:
+        station = json.load(file, parse_float=Decimal)
+    described = {channel["channel"]: channel["periods"] for channel in station["channels"]}
+    for path in PATHS:
+        starts, serials, sensitivities = zip(*periods[n, path])
+        factors = [FACTOR_ROUNDING.divide(1, sensitivity) for sensitivity in sensitivities]
+        expected = list(zip(starts, starts[1:] + ("",), sensitivities, factors))
+        channel = f"HH{path}"
+        assert [figures(row) for row in rows[f"V{n}", channel]] == expected, (n, channel)
+        assert [figures(period) for period in described[channel]] == expected, (n, channel)
+        assert tuple(period["stages"][0]["serial"] for period in described[channel]) == serials
+
+assert len(os.listdir("history/instruments")) == len(sensors) + 2 * STATIONS
