@@ -16,3 +16,17 @@ SPEC.md is a brief, so these were decided here. The owner may want them otherwis
 4. A chain with a missing link or mismatched units gets no conversion factor, and every other chain gets one.
 5. A period's sensitivity is the product of the gains of the equipment that was connected then.
 6. I never get files that are partly from an old log, or from a log with a mistake, and writing them never destroys a file of my own.
+
+## Other rules
+- What affects a channel's readings is its sample rate, and the instruments, paths and gains that lead to its recorder. Equipment beyond a missing link doesn't.
+- Everything with the same time takes effect together, so wiring that's undone within a visit makes no period.
+- Visits with the same time are replayed in the order of the log, and files in the order given. So to move an instrument within a day, write its removal first, or give times of day.
+- Two calibrations of one path for the same time are a mistake, and so is a cable that closes a loop, leads into a sensor or leads out of a recorder.
+- A chain with several faults is reported by the first along the signal's way.
+- Names of models, instruments, paths, stations and channels have only A-Z, a-z, 0-9, `.`, `-` and `_`, and begin with a letter or a digit.
+- A serial number is unique across all models. Two instruments, stations or models can't have names that differ only in case.
+- A gain or a rate is read as a 64-bit float, which keeps at least 15 digits at any ordinary size. It can't be zero, and a rate can't be negative.
+- A conversion factor is 1 divided by the sensitivity, rounded to 12 significant digits, with ties to even.
+- A log is checked in rounds: its lines, its models and stations, its instruments, its dated lines, and the replay. Only the first round with mistakes is reported, and the replay stops at its first.
+- Every described station and instrument gets a file, even if it was never used.
+- The folder above `--out` has to exist, and `--out` can't be `.` or a link.
