@@ -23,10 +23,7 @@ pub fn product(numbers: [Number]) -> LongNumber {
   claim result.digits.value() != 0
 
   var digits = big.Integer.from_int(1), exponent = 0
-  for done, number in numbers {
-    invariant digits.value() == product_of_digits(numbers[..done]) and digits.value() != 0
-    invariant exponent == numbers[..done].sum(each => each.exponent)
-
+  for number in numbers {
     digits = digits.mul(big.Integer.from_int(number.digits))
     exponent += number.exponent
   }

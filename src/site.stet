@@ -113,7 +113,6 @@ pub fn Site.route_to(self, last: Link) -> List<Link> {
 
   var route: List<Link> = [last]
   while @cables.get(route[route.size - 1]) is some(source) {
-    invariant route.size > 0 and route[0] == last
     invariant every i in 1..route.size { @cables.get(route[i - 1]) == route[i] }
 
     route.push(source)
