@@ -62,6 +62,12 @@ pub fn Network.setup(self, station: Text, channel: Text, catalog: Catalog) -> Se
     every stage in found.stages { @whereabouts.get(stage.link.serial) == station }
   }
 
+  // The stages are the links on the route to the channel's recorder.
+  claim if result is some(found) {
+    found.stages.map(stage => stage.link)
+      == @sites[station].route_to(@sites[station].channels[channel].link)
+  }
+
   site = try @sites.get(station)
   recording = try site.channels.get(channel)
   stages = site.route_to(recording.link).map(link => @stage(link, catalog))
