@@ -12,6 +12,9 @@ pub type Site {
   // several inputs.
   pub readonly cables: Map<Link, Link> = Map(),
   pub readonly channels: Map<Text, Recording> = Map(),
+
+  // An order of the links in which every cable leads forward. See `rank`.
+  order: ProofOnly<List<Link>> = proof_only([]),
 }
   // No cable or channel is attached to an instrument that isn't here.
   claim every target, source in @cables {
@@ -19,6 +22,9 @@ pub type Site {
   }
 
   claim every _, recording in @channels { @installed.has(recording.link.serial) }
+
+  // The cables never form a loop.
+  claim every target, source in @cables { rank(@order, source) < rank(@order, target) }
 
 // Why a step can't have happened as the log says.
 pub type Refusal =
@@ -80,8 +86,11 @@ pub fn Site.plug(edit self, source: Link, target: Link) {
   @check_is_here(source.serial)
   @check_is_here(target.serial)
   if @cables.get(target) is some(other) { fail Refusal.input_taken(target, other) }
-  if @route_to(source).has(target) { fail Refusal.cable_loop(source, target) }
+  route = @route_to(source)
+  if route.has(target) { fail Refusal.cable_loop(source, target) }
+  proof moves_to_front(route, @order)
   @cables[target] = source
+  @order = proof_only(route + @order)
 }
 
 pub fn Site.unplug(edit self, source: Link, target: Link) {
@@ -99,12 +108,18 @@ pub fn Site.stop(edit self, channel: Str) {
   if @channels.swap_remove(channel) is none { fail Refusal.not_recording(channel) }
 }
 
-// Lists the links that a signal passes through, up to and including `last`. This ends because
-// `plug` refuses to close a loop.
+// Lists the links that a signal passes through, up to and including `last`.
 pub fn Site.route_to(self, last: Link) -> List<Link> {
+  claim terminates
+
   // The route follows the cables, and goes back as far as they do.
   claim result.size > 0 and result[result.size - 1] == last and not @cables.has(result[0])
   claim every i in 1..result.size { @cables.get(result[i]) == result[i - 1] }
+
+  // It passes through no link twice, so no gain can count twice.
+  claim every later in 0..result.size {
+    every earlier in 0..later { rank(@order, result[earlier]) < rank(@order, result[later]) }
+  }
 
   // It never leaves the station.
   claim if @installed.has(last.serial) {
@@ -114,11 +129,22 @@ pub fn Site.route_to(self, last: Link) -> List<Link> {
   var route: List<Link> = [last]
   while @cables.get(route[route.size - 1]) is some(source) {
     invariant every i in 1..route.size { @cables.get(route[i - 1]) == route[i] }
+    decreases rank(@order, route[route.size - 1])
 
     route.push(source)
   }
 
   route.reversed()
+}
+
+// Where a link first appears in the order. One that doesn't appear comes after all that do.
+spec fn rank(order: [Link], link: Link) -> Int { order.find(link) else order.size }
+
+proof fn moves_to_front(front: [Link], order: [Link]) {
+  claim every link: Link {
+    rank(front + order, link)
+      == if front.has(link) { rank(front, link) } else { front.size + rank(order, link) }
+  }
 }
 
 fn Site.check_is_here(self, serial: Serial) {

@@ -57,7 +57,10 @@ test "impossible wiring is refused" {
   expect site.plug(link("R"), link("S")) fails :cable_loop(_, _)
   expect site.unplug(link("S"), link("R")) fails :no_cable(_, _)
   expect site.remove("X") fails :not_here("X")
-  expect site == wired_site()
+
+  before = wired_site()
+  expect site.installed == before.installed
+  expect site.cables == before.cables and site.channels == before.channels
 }
 
 test "a channel is started and stopped in turn" {
