@@ -30,6 +30,16 @@ pub fn read(log: [Line]) -> Catalog {
 
 pub fn Catalog.model_of(self, serial: Serial) -> read Model { @models[@model_names[serial]] }
 
+// The model that an instrument is described as.
+pub spec fn Catalog.model(self, serial: Serial) -> Model? {
+  @models.get(try @model_names.get(serial))
+}
+
+pub spec fn Catalog.paths(self, serial: Serial) -> [Text] {
+  model = @model(serial) else return []
+  model.paths
+}
+
 pub fn Catalog.station_code(self, line: Line, word: Str) -> Text {
   if not @stations.has(word) { fail line.mistake("no station {word} is described") }
   word

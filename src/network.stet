@@ -28,27 +28,10 @@ pub fn Network.apply(edit self, action: Action, catalog: Catalog) {
 
 fn Network.work(edit self, station: Text, step: Step, catalog: Catalog) {
   if not @sites.has(station) { @sites[station] = Site.new() }
-  match step {
-    :install(serial) => {
-      @check_is_free(serial)
-      @sites[station].install(serial)
-      @whereabouts[serial] = station
-    }
-    :remove(serial) => {
-      @sites[station].remove(serial)
-      @whereabouts.swap_remove(serial)
-    }
-    :swap(outgoing, incoming) => {
-      @check_is_free(incoming)
-      @sites[station].swap(outgoing, incoming, catalog.model_of(incoming).paths)
-      @whereabouts.swap_remove(outgoing)
-      @whereabouts[incoming] = station
-    }
-    :plug(source, target) => @sites[station].plug(source, target)
-    :unplug(source, target) => @sites[station].unplug(source, target)
-    :record(channel, recording) => @sites[station].record(channel, recording)
-    :stop(channel) => @sites[station].stop(channel)
-  }
+  if step is :install(incoming) | :swap(_, incoming) { @check_is_free(incoming) }
+  @sites[station].work(step, catalog)
+  if step is :remove(outgoing) | :swap(outgoing, _) { @whereabouts.swap_remove(outgoing) }
+  if step is :install(incoming) | :swap(_, incoming) { @whereabouts[incoming] = station }
 }
 
 fn Network.check_is_free(self, serial: Serial) {

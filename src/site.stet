@@ -1,6 +1,11 @@
 // What is installed at one station at one moment, and how it's wired.
+part proofs/site
+
+import ./catalog { Catalog }
 import ./equipment { Link, Serial }
+import ./events { Step }
 import ./numbers { Number }
+import ./steps { cable_after, exchanged, is_here_after, recording_after }
 
 // The path of a recorder that a channel's samples come from.
 pub data Recording { link: Link, rate: Number }
@@ -39,10 +44,29 @@ pub type Refusal =
 
 pub fn Site.new() -> Site { Site {} }
 
-pub fn Site.install(edit self, serial: Serial) { @installed.add(serial) }
+pub fn Site.work(edit self, step: Step, catalog: Catalog) {
+  proved require if steps.brought(step) is some(serial) { not @installed.has(serial) }
+
+  // A step is accepted exactly if it's possible, and then does what it means and nothing more.
+  claim succeeds == steps.is_possible(old self, step, catalog)
+  claim if succeeds { steps.leads_to(old self, step, self) }
+  claim if fails { identical(self, old self) }
+
+  match step {
+    :install(serial) => @install(serial)
+    :remove(serial) => @remove(serial)
+    :swap(outgoing, incoming) => @swap(outgoing, incoming, catalog.model_of(incoming).paths)
+    :plug(source, target) => @plug(source, target)
+    :unplug(source, target) => @unplug(source, target)
+    :record(channel, recording) => @record(channel, recording)
+    :stop(channel) => @stop(channel)
+  }
+}
+
+fn Site.install(edit self, serial: Serial) { @installed.add(serial) }
 
 // Its cables go with it, and so do the channels that it records.
-pub fn Site.remove(edit self, serial: Serial) {
+fn Site.remove(edit self, serial: Serial) {
   @check_is_here(serial)
   @cables.retain((target, source) => target.serial != serial and source.serial != serial)
   @channels.retain((_, recording) => recording.link.serial != serial)
@@ -50,17 +74,59 @@ pub fn Site.remove(edit self, serial: Serial) {
 }
 
 // The incoming instrument, which has these paths, takes over each cable and channel by its path.
-pub fn Site.swap(edit self, outgoing: Serial, incoming: Serial, paths: [Text]) {
-  claim every serial in @installed { serial == incoming or (old @installed).has(serial) }
-  claim if succeeds and incoming != outgoing { not @installed.has(outgoing) }
+fn Site.swap(edit self, outgoing: Serial, incoming: Serial, paths: [Text]) {
+  proved require not @installed.has(incoming)
 
+  claim succeeds == ((old @installed).has(outgoing) and (old self).uses_only(outgoing, paths))
+  claim if succeeds { steps.leads_to(old self, :swap(outgoing, incoming), self) }
+  claim if fails { identical(self, old self) }
+
+  spec step = Step.swap(outgoing, incoming)
   var swapped = Site.new()
   @check_is_here(outgoing)
   for serial in @installed {
+    invariant swapped.cables.is_empty() and swapped.channels.is_empty()
+    invariant every each: Serial {
+      swapped.installed.has(each)
+        == if each == incoming {
+          not _rest.has(outgoing)
+        } else {
+          each != outgoing and @installed.has(each) and not _rest.has(each)
+        }
+    }
+
     swapped.install(if serial == outgoing { incoming } else { serial })
   }
 
   for target, source in @cables {
+    invariant swapped.channels.is_empty()
+    invariant every each: Serial {
+      swapped.installed.has(each) == is_here_after(self, step, each)
+    }
+
+    invariant every input: Link {
+      was = exchanged(input, outgoing, incoming)
+      swapped.cables.get(input)
+        == if @cables.get(was) is some(output) and not _rest.has(was) {
+          exchanged(output, outgoing, incoming)
+        } else {
+          none
+        }
+    }
+
+    invariant every input, output in @cables {
+      _rest.has(input)
+        or ((input.serial != outgoing or paths.has(input.path))
+          and (output.serial != outgoing or paths.has(output.path)))
+    }
+
+    proof exchange_keeps_order(
+      self,
+      swapped,
+      outgoing,
+      incoming,
+      exchanged(source, outgoing, incoming),
+    )
     swapped.plug(
       successor(source, outgoing, incoming, paths),
       successor(target, outgoing, incoming, paths),
@@ -68,6 +134,21 @@ pub fn Site.swap(edit self, outgoing: Serial, incoming: Serial, paths: [Text]) {
   }
 
   for channel, recording in @channels {
+    invariant every each: Serial {
+      swapped.installed.has(each) == is_here_after(self, step, each)
+    }
+
+    invariant every input: Link { swapped.cables.get(input) == cable_after(self, step, input) }
+
+    invariant every name: Text {
+      swapped.channels.get(name)
+        == if _rest.has(name) { none } else { recording_after(self, step, name) }
+    }
+
+    invariant every name, each in @channels {
+      _rest.has(name) or each.link.serial != outgoing or paths.has(each.link.path)
+    }
+
     link = successor(recording.link, outgoing, incoming, paths)
     swapped.record(channel, Recording { ..recording, link })
   }
@@ -82,7 +163,7 @@ fn successor(link: Link, outgoing: Serial, incoming: Serial, paths: [Text]) -> L
   next
 }
 
-pub fn Site.plug(edit self, source: Link, target: Link) {
+fn Site.plug(edit self, source: Link, target: Link) {
   @check_is_here(source.serial)
   @check_is_here(target.serial)
   if @cables.get(target) is some(other) { fail Refusal.input_taken(target, other) }
@@ -93,24 +174,25 @@ pub fn Site.plug(edit self, source: Link, target: Link) {
   @order = proof_only(route + @order)
 }
 
-pub fn Site.unplug(edit self, source: Link, target: Link) {
+fn Site.unplug(edit self, source: Link, target: Link) {
   if @cables.get(target) != source { fail Refusal.no_cable(source, target) }
   @cables.swap_remove(target)
 }
 
-pub fn Site.record(edit self, channel: Str, recording: Recording) {
+fn Site.record(edit self, channel: Str, recording: Recording) {
   @check_is_here(recording.link.serial)
   if @channels.has(channel) { fail Refusal.already_recording(channel) }
   @channels[channel] = recording
 }
 
-pub fn Site.stop(edit self, channel: Str) {
+fn Site.stop(edit self, channel: Str) {
   if @channels.swap_remove(channel) is none { fail Refusal.not_recording(channel) }
 }
 
 // Lists the links that a signal passes through, up to and including `last`.
 pub fn Site.route_to(self, last: Link) -> List<Link> {
   claim terminates
+  claim result == @route(last)
 
   // The route follows the cables, and goes back as far as they do.
   claim result.size > 0 and result[result.size - 1] == last and not @cables.has(result[0])
@@ -129,6 +211,7 @@ pub fn Site.route_to(self, last: Link) -> List<Link> {
   var route: List<Link> = [last]
   while @cables.get(route[route.size - 1]) is some(source) {
     invariant every i in 1..route.size { @cables.get(route[i - 1]) == route[i] }
+    invariant @route(last) == @route(route[route.size - 1]) + route[..route.size - 1].reversed()
     decreases rank(@order, route[route.size - 1])
 
     route.push(source)
@@ -137,15 +220,28 @@ pub fn Site.route_to(self, last: Link) -> List<Link> {
   route.reversed()
 }
 
+// The links that lead to `last`, and then that link itself.
+pub spec fn Site.route(self, last: Link) -> [Link] {
+  decreases rank(@order, last)
+  claim result.size > 0
+
+  source = @cables.get(last) else return [last]
+  @route(source) + [last]
+}
+
+// Whether all of this instrument's cables and channels are on these paths.
+pub spec fn Site.uses_only(self, serial: Serial, paths: [Text]) -> Bool {
+  (every target, source in @cables {
+    (target.serial != serial or paths.has(target.path))
+      and (source.serial != serial or paths.has(source.path))
+  })
+    and every _, recording in @channels {
+      recording.link.serial != serial or paths.has(recording.link.path)
+    }
+}
+
 // Where a link first appears in the order. One that doesn't appear comes after all that do.
 spec fn rank(order: [Link], link: Link) -> Int { order.find(link) else order.size }
-
-proof fn moves_to_front(front: [Link], order: [Link]) {
-  claim every link: Link {
-    rank(front + order, link)
-      == if front.has(link) { rank(front, link) } else { front.size + rank(order, link) }
-  }
-}
 
 fn Site.check_is_here(self, serial: Serial) {
   if not @installed.has(serial) { fail Refusal.not_here(serial) }
