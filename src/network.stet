@@ -5,6 +5,7 @@ import ./equipment { Link, Serial }
 import ./events { Action, Step }
 import ./numbers { Number }
 import ./site { Refusal, Site }
+import ./steps
 import ./timeline { Setup }
 
 pub type Network {
@@ -17,9 +18,17 @@ pub type Network {
     every serial in site.installed { @whereabouts.get(serial) == station }
   }
 
+  // And it really is installed there, so a free instrument is never refused as being in use.
+  claim every serial, station in @whereabouts {
+    @sites.get(station) is some(site) and site.installed.has(serial)
+  }
+
 pub fn Network.new() -> Network { Network {} }
 
 pub fn Network.apply(edit self, action: Action, catalog: Catalog) {
+  claim succeeds == (old self).allows(action, catalog)
+  claim if succeeds { (old self).leads_to(action, self) }
+
   match action {
     :calibrate(link, gain) => @calibrated_gains[link] = gain
     :work(station, step) => @work(station, step, catalog)
@@ -27,6 +36,9 @@ pub fn Network.apply(edit self, action: Action, catalog: Catalog) {
 }
 
 fn Network.work(edit self, station: Text, step: Step, catalog: Catalog) {
+  claim succeeds == (old self).allows(:work(station, step), catalog)
+  claim if succeeds { (old self).leads_to(:work(station, step), self) }
+
   if not @sites.has(station) { @sites[station] = Site.new() }
   if step is :install(incoming) | :swap(_, incoming) { @check_is_free(incoming) }
   @sites[station].work(step, catalog)
@@ -68,6 +80,46 @@ fn Network.stage(self, link: Link, catalog: Catalog) -> Stage {
     gain: @calibrated_gains.get(link) else model.gain,
   }
 }
+
+// A calibration is always allowed. A step has to be possible, and what it brings has to be free.
+pub spec fn Network.allows(self, action: Action, catalog: Catalog) -> Bool {
+  :work(station, step) = action else return true
+  if steps.brought(step) is some(serial) and @whereabouts.has(serial) { return false }
+  steps.is_possible(@site_at(station), step, catalog)
+}
+
+// Whether the action turns this network into the other, and does nothing more.
+pub spec fn Network.leads_to(self, action: Action, after: Network) -> Bool {
+  match action {
+    :calibrate(link, gain) => {
+      identical(after.sites, @sites)
+        and identical(after.whereabouts, @whereabouts)
+        and every each: Link {
+          after.calibrated_gains.get(each)
+            == if each == link { gain } else { @calibrated_gains.get(each) }
+        }
+    }
+    :work(station, step) => {
+      identical(after.calibrated_gains, @calibrated_gains)
+        and steps.leads_to(@site_at(station), step, after.site_at(station))
+        and (every other: Text {
+          other == station or identical(after.site_at(other), @site_at(other))
+        })
+        and every serial: Serial {
+          after.whereabouts.get(serial) == @station_after(station, step, serial)
+        }
+    }
+  }
+}
+
+spec fn Network.station_after(self, visited: Text, step: Step, serial: Serial) -> Text? {
+  if steps.brought(step) == serial { return visited }
+  if steps.taken(step) == serial { return none }
+  @whereabouts.get(serial)
+}
+
+// A station that was never visited has nothing installed.
+pub spec fn Network.site_at(self, station: Text) -> Site { @sites.get(station) else Site.new() }
 
 // No instrument is at two stations at once.
 pub proof fn is_in_one_place(network: Network, serial: Serial, here: Text, there: Text) {
