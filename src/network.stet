@@ -63,6 +63,9 @@ pub fn Network.setup(self, station: Text, channel: Text, catalog: Catalog) -> Se
       == @sites[station].route_to(@sites[station].channels[channel].link)
   }
 
+  // It has the channel's rate, and each stage has its instrument's units and present gain.
+  claim @has_setup(station, channel, catalog, result)
+
   site = try @sites.get(station)
   recording = try site.channels.get(channel)
   stages = site.route_to(recording.link).map(link => @stage(link, catalog))
@@ -79,6 +82,34 @@ fn Network.stage(self, link: Link, catalog: Catalog) -> Stage {
     output_unit: model.output_unit,
     gain: @calibrated_gains.get(link) else model.gain,
   }
+}
+
+// Whether this is the channel's setup, where none means that it isn't being recorded.
+pub spec fn Network.has_setup(
+  self,
+  station: Text,
+  channel: Text,
+  catalog: Catalog,
+  setup: Setup?,
+) -> Bool {
+  recording = @site_at(station).channels.get(channel) else return setup is none
+  route = @site_at(station).route(recording.link)
+  setup is some(found)
+    and found.rate == recording.rate
+    and found.stages.size == route.size
+    and every i, stage in found.stages {
+      stage.link == route[i] and is_as_described(stage, catalog, @calibrated_gains.get(stage.link))
+    }
+}
+
+// A stage has its model's properties, except that a calibration takes the place of the gain.
+spec fn is_as_described(stage: Stage, catalog: Catalog, calibration: Number?) -> Bool {
+  catalog.model(stage.link.serial) is some(model)
+    and stage.model == model.name
+    and stage.kind == model.kind
+    and stage.input_unit == model.input_unit
+    and stage.output_unit == model.output_unit
+    and if calibration is some(gain) { stage.gain == gain } else { stage.gain == model.gain }
 }
 
 // A calibration is always allowed. A step has to be possible, and what it brings has to be free.
@@ -135,13 +166,29 @@ pub proof fn chains_share_nothing(
   catalog: Catalog,
   here: (Text, Text),
   there: (Text, Text),
+  ours: Setup,
+  theirs: Setup,
 ) {
   require here.0 != there.0
+  require network.has_setup(here.0, here.1, catalog, ours)
+  require network.has_setup(there.0, there.1, catalog, theirs)
 
-  claim if network.setup(here.0, here.1, catalog) is some(ours)
-      and network.setup(there.0, there.1, catalog) is some(theirs) {
-    every our in ours.stages {
-      every their in theirs.stages { our.link.serial != their.link.serial }
-    }
+  claim every our in ours.stages {
+    every their in theirs.stages { our.link.serial != their.link.serial }
   }
+}
+
+// A channel has one setup at a time, so `has_setup` leaves nothing about it open.
+pub proof fn has_one_setup(
+  network: Network,
+  catalog: Catalog,
+  station: Text,
+  channel: Text,
+  one: Setup?,
+  other: Setup?,
+) {
+  require network.has_setup(station, channel, catalog, one)
+  require network.has_setup(station, channel, catalog, other)
+
+  claim one == other
 }

@@ -224,6 +224,9 @@ pub fn Site.route_to(self, last: Link) -> List<Link> {
 pub spec fn Site.route(self, last: Link) -> [Link] {
   decreases rank(@order, last)
   claim result.size > 0
+  claim if @installed.has(last.serial) {
+    every link in result { @installed.has(link.serial) }
+  }
 
   source = @cables.get(last) else return [last]
   @route(source) + [last]
