@@ -22,6 +22,8 @@ data Visit { time: Moment, station: Text, note: Text? }
 
 // Returns the events in order of time. Those with the same time stay in the order of the log.
 pub fn read(log: [Line], catalog: Catalog) -> List<Event> {
+  claim if succeeds { are_in_order(result) }
+
   var events = List<Event>(), calibrated_at = Map<(Link, Moment), Place>()
 
   // If a visit's own line has a mistake, `visit` is none, but its steps aren't blamed for that.
@@ -51,6 +53,12 @@ pub fn read(log: [Line], catalog: Catalog) -> List<Event> {
 
   events.sort_by_int(event => event.time.micros())
   events
+}
+
+pub spec fn are_in_order(events: [Event]) -> Bool {
+  every later in 0..events.size {
+    every earlier in 0..later { events[earlier].time <= events[later].time }
+  }
 }
 
 fn read_calibration(

@@ -2,37 +2,92 @@
 import ./catalog { Catalog }
 import ./events { Event }
 import ./lines { LogFile, Mistakes }
-import ./network { Network }
-import ./timeline { Period, Timeline }
+import ./network { Network, affects_one_station }
+import ./timeline { Period, Setup, Timeline }
 
-pub data History {
-  catalog: Catalog,
-  events: List<Event>,
+// By station, and then by channel.
+type Timelines = Map<Text, Map<Text, Timeline>>
 
-  // By station, and then by channel.
-  timelines: Map<Text, Map<Text, Timeline>>,
+pub type History {
+  pub readonly catalog: Catalog,
+  pub readonly events: List<Event>,
+  pub readonly timelines: Timelines,
+
+  // The network before each event, and then after the last.
+  pub readonly networks: ProofOnly<List<Network>>,
 }
+  claim events.are_in_order(@events)
+  claim is_replay(@networks, @events, @catalog)
 
-pub data ChannelPeriod { station: Str, channel: Str, period: read Period }
-
-// The replay stops at the first step that can't have happened, since later ones depend on it.
-pub fn read(files: [LogFile]) -> History {
-  log = lines.split(files)
-  described = catalog.read(log)
-  dated = events.read(log, described)
-
-  var network = Network.new(), timelines = Map<Text, Map<Text, Timeline>>()
-  for station, _ in described.stations { timelines[station] = Map() }
-
-  // Channels are traced only after all of a moment's events, so that the wiring halfway through a
-  // visit never becomes a period.
-  for simultaneous in dated.chunks_by(event => event.time) {
-    for station in apply_all(edit network, simultaneous, described) {
-      trace_channels(edit timelines[station], simultaneous[0].time, network, station, described)
+  // At any time, each channel's period holds the setup that the events up to then leave it with.
+  claim every done in 0..=@events.size {
+    every time: Moment {
+      if is_between(time, @events, done) { agree(@timelines, time, @networks[done], @catalog) }
     }
   }
 
-  History { catalog: described, events: dated, timelines }
+pub data ChannelPeriod { station: Str, channel: Str, period: read Period }
+
+pub fn read(files: [LogFile]) -> History {
+  claim if succeeds {
+    any events.read(_, _) returned dated { identical(result.events, dated) }
+  }
+
+  log = lines.split(files)
+  described = catalog.read(log)
+  dated = events.read(log, described)
+  replay(dated, described)
+}
+
+// The replay stops at the first step that can't have happened, since later ones depend on it.
+fn replay(take dated: List<Event>, take described: Catalog) -> History {
+  proved require events.are_in_order(dated)
+
+  claim if fails { Network.apply failed _ }
+  claim if succeeds {
+    identical(result.events, old dated) and identical(result.catalog, old described)
+  }
+
+  var network = Network.new(), timelines = Timelines(), stale = Set<Text>()
+  spec var networks: List<Network> = [network]
+  for station, _ in described.stations {
+    invariant every _, channels in timelines { channels.is_empty() }
+
+    timelines[station] = Map()
+  }
+
+  for at, event in dated {
+    invariant is_replay(networks, dated[..at], described) and identical(networks[at], network)
+    invariant stale.is_empty() or (0 < at < dated.size and dated[at - 1].time == dated[at].time)
+    invariant every done in 0..at {
+      every time: Moment {
+        if is_between(time, dated, done) { agree(timelines, time, networks[done], described) }
+      }
+    }
+
+    invariant every time: Moment, station: Text, channel: Text {
+      if (at == 0 or dated[at - 1].time <= time) and not stale.has(station) {
+        network.has_setup(station, channel, described, setup_at(timelines, station, channel, time))
+      }
+    }
+
+    network.apply(event.action, described) catch refusal {
+      fail Mistakes { list: [event.place.mistake("{refusal} ({lines.time_text(event.time)})")] }
+    }
+
+    proof affects_one_station(networks[at], event.action, network, described)
+    spec networks = networks + [network]
+    if network.station_affected_by(event.action) is some(station) { stale.add(station) }
+
+    // Channels are traced only after all of a moment's events, so that the wiring halfway through a
+    // visit never becomes a period.
+    if dated.get(at + 1)?.time != event.time {
+      trace_stations(edit timelines, event.time, network, stale, described)
+      stale = Set()
+    }
+  }
+
+  History { catalog: described, events: dated, timelines, networks: proof_only(networks) }
 }
 
 // In order of station, channel and time.
@@ -48,23 +103,34 @@ pub fn History.periods(self) -> List<ChannelPeriod> {
   periods
 }
 
-// Returns the stations whose channels may have changed.
-fn apply_all(edit network: Network, simultaneous: [Event], described: Catalog) -> Set<Text> {
-  var stations = Set<Text>()
-  for event in simultaneous {
-    network.apply(event.action, described) catch refusal {
-      fail Mistakes { list: [event.place.mistake("{refusal} ({lines.time_text(event.time)})")] }
-    }
-
-    match event.action {
-      :work(station, _) => stations.add(station)
-      :calibrate(link, _) => if network.whereabouts.get(link.serial) is some(station) {
-        stations.add(station)
-      }
+fn trace_stations(
+  edit timelines: Timelines,
+  now: Moment,
+  network: Network,
+  stations: Set<Text>,
+  described: Catalog,
+) {
+  claim every time: Moment, station: Text, channel: Text {
+    setup = setup_at(timelines, station, channel, time)
+    if now <= time and stations.has(station) {
+      network.has_setup(station, channel, described, setup)
+    } else {
+      setup == setup_at(old timelines, station, channel, time)
     }
   }
 
-  stations
+  for station in stations {
+    invariant every time: Moment, code: Text, channel: Text {
+      setup = setup_at(timelines, code, channel, time)
+      if now <= time and stations.has(code) and not _rest.has(code) {
+        network.has_setup(code, channel, described, setup)
+      } else {
+        setup == setup_at(old timelines, code, channel, time)
+      }
+    }
+
+    trace_channels(edit timelines[station], now, network, station, described)
+  }
 }
 
 fn trace_channels(
@@ -74,11 +140,69 @@ fn trace_channels(
   station: Text,
   described: Catalog,
 ) {
-  for channel, _ in network.sites[station].channels {
+  claim every time: Moment, channel: Text {
+    setup = channel_setup_at(timelines, channel, time)
+    if now <= time {
+      network.has_setup(station, channel, described, setup)
+    } else {
+      setup == channel_setup_at(old timelines, channel, time)
+    }
+  }
+
+  recorded = network.sites[station].channels
+  for channel, _ in recorded {
+    invariant every time: Moment, name: Text {
+      channel_setup_at(timelines, name, time) == channel_setup_at(old timelines, name, time)
+    }
+
+    invariant every name: Text {
+      not recorded.has(name) or _rest.has(name) or timelines.has(name)
+    }
+
     if not timelines.has(channel) { timelines[channel] = Timeline.new() }
   }
 
+  spec before = timelines
   for channel, edit timeline in timelines {
+    invariant every name: Text { timelines.has(name) == before.has(name) }
+    invariant every time: Moment, name: Text {
+      setup = channel_setup_at(timelines, name, time)
+      if now <= time and before.has(name) and not _rest.has(name) {
+        network.has_setup(station, name, described, setup)
+      } else {
+        setup == channel_setup_at(before, name, time)
+      }
+    }
+
     timeline.update(now, network.setup(station, channel, described))
   }
+}
+
+// Whether the networks start from nothing, and each is what an allowed event makes of the last.
+pub spec fn is_replay(networks: [Network], dated: [Event], described: Catalog) -> Bool {
+  networks.size == dated.size + 1 and networks[0].is_empty() and every at, event in dated {
+    networks[at].allows(event.action, described)
+      and networks[at].leads_to(event.action, networks[at + 1])
+  }
+}
+
+// Whether the first `done` events have happened by this time, and the next one hasn't.
+pub spec fn is_between(time: Moment, dated: [Event], done: Int) -> Bool {
+  (if dated.get(done - 1) is some(last) { last.time <= time })
+    and if dated.get(done) is some(next) { time < next.time }
+}
+
+// Whether every channel's period at this time holds the setup that it has in the network.
+spec fn agree(timelines: Timelines, time: Moment, network: Network, described: Catalog) -> Bool {
+  every station: Text, channel: Text {
+    network.has_setup(station, channel, described, setup_at(timelines, station, channel, time))
+  }
+}
+
+spec fn setup_at(timelines: Timelines, station: Text, channel: Text, time: Moment) -> Setup? {
+  channel_setup_at(try timelines.get(station), channel, time)
+}
+
+spec fn channel_setup_at(timelines: Map<Text, Timeline>, channel: Text, time: Moment) -> Setup? {
+  (try timelines.get(channel)).setup_at(time)
 }

@@ -23,7 +23,11 @@ pub type Network {
     @sites.get(station) is some(site) and site.installed.has(serial)
   }
 
-pub fn Network.new() -> Network { Network {} }
+pub fn Network.new() -> Network {
+  claim result.is_empty()
+
+  Network {}
+}
 
 pub fn Network.apply(edit self, action: Action, catalog: Catalog) {
   claim succeeds == (old self).allows(action, catalog)
@@ -48,6 +52,14 @@ fn Network.work(edit self, station: Text, step: Step, catalog: Catalog) {
 
 fn Network.check_is_free(self, serial: Serial) {
   if @whereabouts.get(serial) is some(station) { fail Refusal.already_installed(serial, station) }
+}
+
+// The one station whose channels may have changed, if the network has just applied this action.
+pub fn Network.station_affected_by(self, action: Action) -> Text? {
+  match action {
+    :work(station, _) => station
+    :calibrate(link, _) => @whereabouts.get(link.serial)
+  }
 }
 
 // Returns none if the channel isn't being recorded.
@@ -110,6 +122,10 @@ spec fn is_as_described(stage: Stage, catalog: Catalog, calibration: Number?) ->
     and stage.input_unit == model.input_unit
     and stage.output_unit == model.output_unit
     and if calibration is some(gain) { stage.gain == gain } else { stage.gain == model.gain }
+}
+
+pub spec fn Network.is_empty(self) -> Bool {
+  @sites.is_empty() and @whereabouts.is_empty() and @calibrated_gains.is_empty()
 }
 
 // A calibration is always allowed. A step has to be possible, and what it brings has to be free.
@@ -191,4 +207,21 @@ pub proof fn has_one_setup(
   require network.has_setup(station, channel, catalog, other)
 
   claim one == other
+}
+
+// An event leaves every channel of every other station as it was.
+pub proof fn affects_one_station(
+  before: Network,
+  action: Action,
+  after: Network,
+  catalog: Catalog,
+) {
+  require before.leads_to(action, after)
+
+  claim every station: Text, channel: Text, setup: Setup? {
+    if after.station_affected_by(action) != station
+        and before.has_setup(station, channel, catalog, setup) {
+      after.has_setup(station, channel, catalog, setup)
+    }
+  }
 }

@@ -37,6 +37,10 @@ pub fn Timeline.update(edit self, now: Moment, take setup: Setup?) {
     @has(time, other) == if time < now { (old self).has(time, other) } else { old setup == other }
   }
 
+  claim every time: Moment {
+    @setup_at(time) == if time < now { (old self).setup_at(time) } else { old setup }
+  }
+
   if @periods.last() is some(last) and last.end is none {
     if setup == last.setup { return }
     @periods[@periods.size - 1].end = now
@@ -45,8 +49,25 @@ pub fn Timeline.update(edit self, now: Moment, take setup: Setup?) {
   if take setup is some(next) { @periods.push(Period { start: now, end: none, setup: next }) }
 }
 
-spec fn Timeline.has(self, time: Moment, setup: Setup) -> Bool {
-  any period in @periods {
-    period.setup == setup and period.start <= time and if period.end is some(end) { time < end }
+// The setup of the period that includes this time, if there is one.
+pub spec fn Timeline.setup_at(self, time: Moment) -> Setup? {
+  opaque
+
+  claim every setup: Setup { (result == setup) == @has(time, setup) }
+  claim every period in @periods {
+    if period.includes(time) { result == period.setup }
   }
+
+  claim result is none
+    or any period in @periods { period.includes(time) and result == period.setup }
+
+  @periods.first_where(period => period.includes(time))?.setup
+}
+
+spec fn Timeline.has(self, time: Moment, setup: Setup) -> Bool {
+  any period in @periods { period.setup == setup and period.includes(time) }
+}
+
+pub spec fn Period.includes(self, time: Moment) -> Bool {
+  @start <= time and if @end is some(end) { time < end }
 }
