@@ -1,8 +1,12 @@
 // Replays a log from its first event to its last, and keeps each channel's periods.
+part proofs/history
+
 import ./catalog { Catalog }
+import ./equipment { Link }
 import ./events { Event }
 import ./lines { LogFile, Mistakes }
 import ./network { Network, affects_one_station }
+import ./numbers { Number }
 import ./timeline { Period, Setup, Timeline }
 
 // By station, and then by channel.

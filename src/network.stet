@@ -11,7 +11,7 @@ import ./timeline { Setup }
 pub type Network {
   pub readonly sites: Map<Text, Site> = Map(),
   pub readonly whereabouts: Map<Serial, Text> = Map(),
-  calibrated_gains: Map<Link, Number> = Map(),
+  pub readonly calibrated_gains: Map<Link, Number> = Map(),
 }
   // An instrument is installed only at the one station that `whereabouts` has for it.
   claim every station, site in @sites {

@@ -71,3 +71,11 @@ spec fn Timeline.has(self, time: Moment, setup: Setup) -> Bool {
 pub spec fn Period.includes(self, time: Moment) -> Bool {
   @start <= time and if @end is some(end) { time < end }
 }
+
+// A period starts exactly when there's a setup, and it isn't the one of a microsecond earlier.
+pub proof fn begins_at_changes(timeline: Timeline, earlier: Moment, now: Moment) {
+  require earlier.micros() + 1 == now.micros()
+
+  claim (any period in timeline.periods { period.start == now })
+    == (timeline.setup_at(now) is not none and timeline.setup_at(now) != timeline.setup_at(earlier))
+}
