@@ -21,7 +21,11 @@ pub data Conversion { unit: Text, sensitivity: LongNumber }
 pub type Response = converts(Conversion) | faulty(Fault)
 
 // Multiplying a reading in counts by this gives it in `unit`.
-pub fn Conversion.factor(self) -> LongNumber { @sensitivity.reciprocal() }
+pub fn Conversion.factor(self) -> LongNumber {
+  claim result.is_reciprocal_of(@sensitivity)
+
+  @sensitivity.reciprocal()
+}
 
 // The stages are those that lead to a recorder, and include it.
 pub fn response(stages: [Stage]) -> Response {
@@ -32,11 +36,11 @@ pub fn response(stages: [Stage]) -> Response {
   // The sensitivity is the product of all the gains, for the unit that the sensor measures.
   claim if result is :converts(conversion) {
     conversion.unit == stages[0].input_unit
-      and conversion.sensitivity.digits.value()
-        == numbers.product_of_digits(stages.map(stage => stage.gain))
-      and conversion.sensitivity.exponent
-        == stages.map(stage => stage.gain).sum(gain => gain.exponent)
+      and conversion.sensitivity.is_product_of(stages.map(stage => stage.gain))
   }
+
+  // The fault that's reported is the first along the signal's way.
+  claim if result is :faulty(fault) { is_first_fault(fault, stages) }
 
   if stages[0].kind is not :sensor { return :faulty(:missing_link(stages[0])) }
   for i in 1..stages.size {
@@ -54,6 +58,16 @@ pub spec fn is_sound(stages: [Stage]) -> Bool {
   stages.size > 0
     and stages[0].kind is :sensor
     and every i in 1..stages.size { stages[i - 1].output_unit == stages[i].input_unit }
+}
+
+pub spec fn is_first_fault(fault: Fault, stages: [Stage]) -> Bool {
+  match fault {
+    :missing_link(stage) => stages.first() == stage and stage.kind is not :sensor
+    :mismatched_units(source, target) => source.output_unit != target.input_unit
+      and any i in 1..stages.size {
+        is_sound(stages[..i]) and stages[i - 1] == source and stages[i] == target
+      }
+  }
 }
 
 pub Fault is Shown {

@@ -1,4 +1,6 @@
 // Decimal numbers, which multiply exactly: a gain of 0.1 and one of 3 make 0.3.
+part proofs/numbers
+
 import big
 
 // The significant digits that a reciprocal is rounded to.
@@ -18,8 +20,7 @@ pub fn Number.read(text: Str) -> Number? {
 }
 
 pub fn product(numbers: [Number]) -> LongNumber {
-  claim result.digits.value() == product_of_digits(numbers)
-  claim result.exponent == numbers.sum(number => number.exponent)
+  claim result.is_product_of(numbers)
   claim result.digits.value() != 0
 
   var digits = big.Integer.from_int(1), exponent = 0
@@ -31,16 +32,39 @@ pub fn product(numbers: [Number]) -> LongNumber {
   LongNumber { digits, exponent }
 }
 
+// Whether this is exactly the product of the numbers.
+pub spec fn LongNumber.is_product_of(self, numbers: [Number]) -> Bool {
+  @digits.value() == product_of_digits(numbers)
+    and @exponent == numbers.sum(number => number.exponent)
+}
+
 pub spec fn product_of_digits(numbers: [Number]) -> Int {
   last = numbers.last() else return 1
   product_of_digits(numbers[..numbers.size - 1]) * last.digits
 }
 
 pub fn LongNumber.reciprocal(self) -> LongNumber {
+  claim result.is_reciprocal_of(self)
+
   places = @digits.magnitude.decimal().size + reciprocal_digits - 1
+  proof counts_digits(@digits.magnitude.value())
+  proof power_of_sum(10, places - 11, 11)
+  proof powers_agree(places)
   digits = big.Integer.from_int(10).pow(places).div_rounded(@digits, :half_even)
     else panic("no gain is zero, so no product of gains is")
   LongNumber { digits, exponent: -@exponent - places }
+}
+
+// Whether this is 1 / `number`, rounded to 12 significant digits, with ties to even.
+pub spec fn LongNumber.is_reciprocal_of(self, number: LongNumber) -> Bool {
+  // The exact answer would have `one / number.digits` as its digits.
+  places = -(@exponent + number.exponent)
+  one = Int(10).power(places)
+  divisor = number.digits.magnitude.value()
+  error = (@digits.value() * number.digits.value() - one).abs()
+  places >= 0
+    and 100_000_000_000 * divisor < one <= 1_000_000_000_000 * divisor
+    and (2 * error < divisor or (2 * error == divisor and @digits.value() % 2 == 0))
 }
 
 pub Number is Shown {

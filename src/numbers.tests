@@ -1,3 +1,5 @@
+import decimal
+
 fn number(text: Str) -> Number { Number.read(text) else panic("{text} is a number") }
 
 fn product_of(texts: [Str]) -> LongNumber { product(texts.map(text => number(text))) }
@@ -30,6 +32,18 @@ test "a reciprocal is rounded to 12 digits" {
   expect "{product_of(["2.5", "4"]).reciprocal()}" == "0.1"
   expect "{product_of(["0.008"]).reciprocal()}" == "125"
   expect "{product_of(["9.99999999999999"]).reciprocal()}" == "0.1"
+}
+
+test "a reciprocal that's halfway between two is rounded to the even one" {
+  expect "{product_of(["262144"]).reciprocal()}" == "3.81469726562e-6"
+  expect "{product_of(["-262144"]).reciprocal()}" == "-3.81469726562e-6"
+}
+
+test "a long number prints with its exact value" (first: Int, second: Int, exponent: i8) {
+  digits = big.Integer.from_int(first).mul_int(second)
+  if digits.is_zero() { return }
+  exact = decimal.Unbounded.read("{digits}e{exponent}") else panic("it's a number")
+  expect decimal.Unbounded.read("{LongNumber { digits, exponent }}") == exact
 }
 
 test "a number reads back as it prints" (value: F64) {
