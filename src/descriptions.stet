@@ -2,9 +2,10 @@
 import csv
 import json { Json, RawJson }
 import ./catalog { Station }
-import ./chain { Stage }
+import ./chain { Fault, Stage }
 import ./history { History }
 import ./lines { time_text }
+import ./numbers { LongNumber }
 import ./timeline { Period, Timeline }
 
 data StationEntry {
@@ -43,16 +44,27 @@ data StageEntry {
 StationEntry is Json
 
 pub fn station_json(station: Station, timelines: Map<Text, Timeline>) -> Text {
-  channels = timelines.keys().sorted().map(channel => {
+  Station { code, name, latitude, longitude, elevation } = station
+  channels = channel_entries(timelines)
+  entry = StationEntry { station: code, name, latitude, longitude, elevation, channels }
+  "{json.pretty(json.encode(entry))}\n"
+}
+
+fn channel_entries(timelines: Map<Text, Timeline>) -> List<ChannelEntry> {
+  // Each channel is listed once, with an entry for each of its periods.
+  claim result.map(entry => entry.channel) == timelines.keys().sorted()
+  claim every entry in result {
+    timelines.get(entry.channel) is some(timeline)
+      and entry.periods.size == timeline.periods.size
+      and every i, period in timeline.periods { entry.periods[i].describes(period) }
+  }
+
+  timelines.keys().sorted().map(channel => {
     ChannelEntry {
       channel,
       periods: timelines[channel].periods.map(period => period_entry(period)),
     }
   })
-
-  Station { code, name, latitude, longitude, elevation } = station
-  entry = StationEntry { station: code, name, latitude, longitude, elevation, channels }
-  "{json.pretty(json.encode(entry))}\n"
 }
 
 pub fn factors_csv(history: History) -> Text {
@@ -83,18 +95,20 @@ fn period_entry(period: Period) -> PeriodEntry {
   claim (result.sensitivity is not none) == chain.is_sound(period.setup.stages)
   claim (result.problem is none) == chain.is_sound(period.setup.stages)
 
+  claim result.describes(period)
+
   var entry = PeriodEntry {
     start: time_text(period.start),
     end: period.end.map(end => time_text(end)),
-    sample_rate: json_number("{period.setup.rate}"),
+    sample_rate: json_number(period.setup.rate),
     stages: period.setup.stages.map(stage => stage_entry(stage)),
   }
 
   match chain.response(period.setup.stages) {
     :converts(conversion) => {
       entry.unit = conversion.unit
-      entry.sensitivity = json_number("{conversion.sensitivity}")
-      entry.conversion_factor = json_number("{conversion.factor()}")
+      entry.sensitivity = json_number(conversion.sensitivity)
+      entry.conversion_factor = json_number(conversion.factor())
     }
     :faulty(fault) => entry.problem = "{fault}"
   }
@@ -110,8 +124,48 @@ fn stage_entry(stage: Stage) -> StageEntry {
     path: stage.link.path,
     input_unit: stage.input_unit,
     output_unit: stage.output_unit,
-    gain: json_number("{stage.gain}"),
+    gain: json_number(stage.gain),
   }
 }
 
-fn json_number(text: Str) -> RawJson { RawJson.read_json(text) else panic("numbers print as JSON") }
+fn json_number<T: Shown>(number: T) -> RawJson {
+  RawJson.read_json("{number}") else panic("numbers print as JSON")
+}
+
+// Whether the entry has this period's own times, rate, stages and figures.
+spec fn PeriodEntry.describes(self, period: Period) -> Bool {
+  stages = period.setup.stages
+  @start == time_text(period.start)
+    and (if period.end is some(end) { @end == time_text(end) } else { @end is none })
+    and @sample_rate == json_number(period.setup.rate)
+    and @stages.size == stages.size
+    and (every i, stage in stages { @stages[i].describes(stage) })
+    and if chain.is_sound(stages) { @has_figures_of(stages) } else { @has_problem_of(stages) }
+}
+
+spec fn PeriodEntry.has_figures_of(self, stages: [Stage]) -> Bool {
+  @problem is none
+    and @unit == stages.first()?.input_unit
+    and any sensitivity: LongNumber, factor: LongNumber {
+      sensitivity.is_product_of(stages.map(stage => stage.gain))
+        and factor.is_reciprocal_of(sensitivity)
+        and @sensitivity == json_number(sensitivity)
+        and @conversion_factor == json_number(factor)
+    }
+}
+
+spec fn PeriodEntry.has_problem_of(self, stages: [Stage]) -> Bool {
+  @unit is none and @sensitivity is none and @conversion_factor is none and any fault: Fault {
+    chain.is_first_fault(fault, stages) and @problem == "{fault}"
+  }
+}
+
+spec fn StageEntry.describes(self, stage: Stage) -> Bool {
+  @kind == stage.kind.name
+    and @model == stage.model
+    and @serial == stage.link.serial
+    and @path == stage.link.path
+    and @input_unit == stage.input_unit
+    and @output_unit == stage.output_unit
+    and @gain == json_number(stage.gain)
+}
