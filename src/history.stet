@@ -96,9 +96,31 @@ fn replay(take dated: List<Event>, take described: Catalog) -> History {
 
 // In order of station, channel and time.
 pub fn History.periods(self) -> List<ChannelPeriod> {
+  // It lists every period, and only under its own station and channel.
+  claim every each in result { @has_period(each.station, each.channel, each.period) }
+  claim every station: Text, channel: Text, period: Period {
+    if @has_period(station, channel, period) { lists(result, station, channel, period) }
+  }
+
   var periods = List<ChannelPeriod>()
   for station, channels in @timelines {
+    invariant every each in periods { @has_period(each.station, each.channel, each.period) }
+    invariant every code: Text, name: Text, period: Period {
+      if @has_period(code, name, period) and not _rest.has(code) {
+        lists(periods, code, name, period)
+      }
+    }
+
+    spec earlier = periods
     for channel, timeline in channels {
+      invariant every each in periods { @has_period(each.station, each.channel, each.period) }
+      invariant earlier.is_prefix_of(periods)
+      invariant every name: Text, period: Period {
+        if @has_period(station, name, period) and not _rest.has(name) {
+          lists(periods, station, name, period)
+        }
+      }
+
       for period in timeline.periods { periods.push(ChannelPeriod { station, channel, period }) }
     }
   }
@@ -182,6 +204,26 @@ fn trace_channels(
   }
 }
 
+// How many of the events have happened by this time.
+pub spec fn History.done_by(self, time: Moment) -> Int {
+  claim 0 <= result <= @events.size and is_between(time, @events, result)
+  claim every at, event in @events { (at < result) == (event.time <= time) }
+
+  @events.find_where(event => time < event.time) else @events.size
+}
+
+pub spec fn History.network_at(self, time: Moment) -> Network { @networks[@done_by(time)] }
+
+spec fn History.periods_of(self, station: Text, channel: Text) -> [Period] {
+  channels = @timelines.get(station) else return []
+  found = channels.get(channel) else return []
+  found.periods
+}
+
+pub spec fn History.has_period(self, station: Text, channel: Text, period: Period) -> Bool {
+  @periods_of(station, channel).has(period)
+}
+
 // Whether the networks start from nothing, and each is what an allowed event makes of the last.
 pub spec fn is_replay(networks: [Network], dated: [Event], described: Catalog) -> Bool {
   networks.size == dated.size + 1 and networks[0].is_empty() and every at, event in dated {
@@ -209,4 +251,10 @@ spec fn setup_at(timelines: Timelines, station: Text, channel: Text, time: Momen
 
 spec fn channel_setup_at(timelines: Map<Text, Timeline>, channel: Text, time: Moment) -> Setup? {
   (try timelines.get(channel)).setup_at(time)
+}
+
+pub spec fn lists(periods: [ChannelPeriod], station: Text, channel: Text, period: Period) -> Bool {
+  any each in periods {
+    each.station == station and each.channel == channel and each.period == period
+  }
 }

@@ -19,10 +19,25 @@ pub proof fn is_never_at_two_stations(
     every their in theirs.setup.stages { our.link.serial != their.link.serial }
   }
 
-  then = history.networks[history.done_by(time)]
+  then = history.network_at(time)
   holds_setup(history, time, here.0, here.1, ours)
   holds_setup(history, time, there.0, there.1, theirs)
   network.chains_share_nothing(then, history.catalog, here, there, ours.setup, theirs.setup)
+}
+
+// All through a period, its instruments are at its station.
+pub proof fn has_its_instruments(history: History, station: Text, channel: Text, period: Period) {
+  require history.has_period(station, channel, period)
+
+  claim every time: Moment {
+    if period.includes(time) {
+      every stage in period.setup.stages {
+        history.network_at(time).whereabouts.get(stage.link.serial) == station
+      }
+    }
+  } by {
+    holds_setup(history, time, station, channel, period)
+  }
 }
 
 // All through a period, each stage has the gain of its latest calibration, or else its model's.
@@ -58,16 +73,14 @@ pub proof fn begins_at_changes(
   has: Setup?,
 ) {
   require earlier.micros() + 1 == now.micros()
-  require history.networks[history.done_by(earlier)].has_setup(
-    station, channel, history.catalog, was,
-  )
-  require history.networks[history.done_by(now)].has_setup(station, channel, history.catalog, has)
+  require history.network_at(earlier).has_setup(station, channel, history.catalog, was)
+  require history.network_at(now).has_setup(station, channel, history.catalog, has)
 
   claim (any period in history.periods_of(station, channel) { period.start == now })
     == (has is not none and has != was)
 
   network.has_one_setup(
-    history.networks[history.done_by(earlier)],
+    history.network_at(earlier),
     history.catalog,
     station,
     channel,
@@ -75,7 +88,7 @@ pub proof fn begins_at_changes(
     setup_at(history.timelines, station, channel, earlier),
   )
   network.has_one_setup(
-    history.networks[history.done_by(now)],
+    history.network_at(now),
     history.catalog,
     station,
     channel,
@@ -87,24 +100,6 @@ pub proof fn begins_at_changes(
   }
 }
 
-// How many of the events have happened by this time.
-spec fn History.done_by(self, time: Moment) -> Int {
-  claim 0 <= result <= @events.size and is_between(time, @events, result)
-  claim every at, event in @events { (at < result) == (event.time <= time) }
-
-  @events.find_where(event => time < event.time) else @events.size
-}
-
-spec fn History.periods_of(self, station: Text, channel: Text) -> [Period] {
-  channels = @timelines.get(station) else return []
-  found = channels.get(channel) else return []
-  found.periods
-}
-
-spec fn History.has_period(self, station: Text, channel: Text, period: Period) -> Bool {
-  @periods_of(station, channel).has(period)
-}
-
 spec fn latest_gain(dated: [Event], link: Link) -> Number? {
   last = try dated.last()
   if last.action is :calibrate(calibrated, gain) and calibrated == link { return gain }
@@ -114,12 +109,10 @@ spec fn latest_gain(dated: [Event], link: Link) -> Number? {
 proof fn holds_setup(history: History, time: Moment, station: Text, channel: Text, period: Period) {
   require history.has_period(station, channel, period), period.includes(time)
 
-  claim history.networks[history.done_by(time)].has_setup(
-    station, channel, history.catalog, period.setup,
-  )
+  claim history.network_at(time).has_setup(station, channel, history.catalog, period.setup)
 
   prove setup_at(history.timelines, station, channel, time) == period.setup
-  prove agree(history.timelines, time, history.networks[history.done_by(time)], history.catalog)
+  prove agree(history.timelines, time, history.network_at(time), history.catalog)
 }
 
 proof fn keeps_calibrations(history: History, done: Int) {
