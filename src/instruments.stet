@@ -2,44 +2,95 @@
 import unicode
 import ./equipment { Model, Serial }
 import ./events { Event }
-import ./history { History }
+import ./history { History, has_its_instruments }
 import ./lines { time_text }
+import ./network { Network, moves_are_possible }
+import ./numbers { Number }
+import ./timeline { Period }
 
 // What's known of one instrument. The lists hold the rows of its two tables.
-pub type Record {
-  station: Text? = none,
-  events: List<List<Text>> = [],
-  periods: List<List<Text>> = [],
-}
+pub type Record { station: Text? = none, events: List<List<Text>> = [], duties: List<Duty> = [] }
+
+// The part that one of an instrument's paths had in one period of a channel.
+data Duty { start: Moment, end: Moment?, station: Text, channel: Text, path: Text, gain: Number }
 
 // Returns a record for every instrument, even one that was never used.
 pub fn records(history: History) -> Map<Serial, Record> {
+  claim every serial, _ in history.catalog.model_names { result.has(serial) }
+
+  // A record ends with the instrument where the replay left it.
+  claim are_placed_as_in(result, history.networks[history.events.size])
+
+  // All through each period that it lists, the instrument was at that station, and so at no other.
+  claim are_true_to(result, history)
+
   var found = Map<Serial, Record>()
-  for serial, _ in history.catalog.model_names { found[serial] = Record {} }
-  for event in history.events { add_event(edit found, event) }
+  for serial, _ in history.catalog.model_names {
+    invariant every _, record in found { record.station is none and record.duties.is_empty() }
+    invariant every each, _ in history.catalog.model_names { _rest.has(each) or found.has(each) }
+
+    found[serial] = Record {}
+  }
+
+  for at, event in history.events {
+    invariant are_placed_as_in(found, history.networks[at])
+    invariant every _, record in found { record.duties.is_empty() }
+    invariant every serial, _ in history.catalog.model_names { found.has(serial) }
+
+    spec before = history.networks[at]
+    spec after = history.networks[at + 1]
+    proof moves_are_possible(before, event.action, after, history.catalog)
+    add_event(edit found, event, proof_only(before), proof_only(after))
+  }
 
   for each in history.periods().sorted_by(it => it.period.start) {
-    start = time_text(each.period.start)
-    end = each.period.end.map(time => time_text(time)) else "ongoing"
-    for stage in each.period.setup.stages {
-      row: List<Text> = [start, end, each.station, each.channel, stage.link.path, "{stage.gain}"]
-      found[stage.link.serial].periods.push(row)
+    invariant are_placed_as_in(found, history.networks[history.events.size])
+    invariant are_true_to(found, history)
+    invariant every serial, _ in history.catalog.model_names { found.has(serial) }
+
+    proof has_its_instruments(history, each.station, each.channel, each.period)
+    Period { start, end, setup } = each.period
+    for stage in setup.stages {
+      invariant are_placed_as_in(found, history.networks[history.events.size])
+      invariant are_true_to(found, history)
+      invariant every serial, _ in history.catalog.model_names { found.has(serial) }
+
+      duty = Duty {
+        start,
+        end,
+        station: each.station,
+        channel: each.channel,
+        path: stage.link.path,
+        gain: stage.gain,
+      }
+
+      found[stage.link.serial].duties.push(duty)
     }
   }
 
   found
 }
 
-fn add_event(edit found: Map<Serial, Record>, event: Event) {
+fn add_event(
+  edit found: Map<Serial, Record>,
+  event: Event,
+  before: ProofOnly<Network>,
+  after: ProofOnly<Network>,
+) {
+  proved require are_placed_as_in(found, before) and before.moves_to(event.action, after)
+
+  claim are_placed_as_in(found, after)
+  claim every serial: Serial { found.get(serial)?.duties == (old found).get(serial)?.duties }
+
   match event.action {
     :calibrate(link, gain) => {
       found[link.serial].add(event, "path {link.path} calibrated, gain {gain}")
     }
-    :work(station, :install(serial)) => found[serial].move(event, station, "installed at {station}")
-    :work(station, :remove(serial)) => found[serial].move(event, none, "removed from {station}")
+    :work(station, :install(serial)) => found[serial].arrive(event, station)
+    :work(station, :remove(serial)) => found[serial].leave(event, station)
     :work(station, :swap(outgoing, incoming)) => {
-      found[outgoing].move(event, none, "removed from {station}, replaced by {incoming}")
-      found[incoming].move(event, station, "installed at {station}, replacing {outgoing}")
+      found[outgoing].leave(event, station, ", replaced by {incoming}")
+      found[incoming].arrive(event, station, ", replacing {outgoing}")
     }
     :work(_, :plug(_, _) | :unplug(_, _) | :record(_, _) | :stop(_)) => {}
   }
@@ -51,9 +102,20 @@ fn Record.add(edit self, event: Event, what: Str) {
   @events.push(row)
 }
 
-fn Record.move(edit self, event: Event, take station: Text?, what: Str) {
+fn Record.arrive(edit self, event: Event, station: Str, detail: Str = "") {
+  // A history never installs an instrument that it hasn't removed.
+  proved require @station is none
+
   @station = station
-  @add(event, what)
+  @add(event, "installed at {station}{detail}")
+}
+
+fn Record.leave(edit self, event: Event, station: Str, detail: Str = "") {
+  // Nor does it remove one from a station where it isn't.
+  proved require @station == station
+
+  @station = none
+  @add(event, "removed from {station}{detail}")
 }
 
 pub fn Record.text(self, serial: Serial, model: Model) -> Text {
@@ -64,11 +126,17 @@ pub fn Record.text(self, serial: Serial, model: Model) -> Text {
     ["Station", @station else "not installed"],
   ]
 
+  duties = @duties.map(duty => duty.row())
   [
     unicode.format_table(heading, []),
     section("Events", ["Time", "Event", "Note"], @events),
-    section("Channel periods", ["Start", "End", "Station", "Channel", "Path", "Gain"], @periods),
+    section("Channel periods", ["Start", "End", "Station", "Channel", "Path", "Gain"], duties),
   ].join("\n")
+}
+
+fn Duty.row(self) -> List<Text> {
+  end = @end.map(time => time_text(time)) else "ongoing"
+  [time_text(@start), end, @station, @channel, @path, "{@gain}"]
 }
 
 fn section(title: Str, take columns: List<Text>, rows: [List<Text>]) -> Text {
@@ -76,4 +144,22 @@ fn section(title: Str, take columns: List<Text>, rows: [List<Text>]) -> Text {
   var table: List<List<Text>> = [columns]
   table.extend(rows)
   "{title}:\n{unicode.format_table(table, [])}"
+}
+
+spec fn are_placed_as_in(found: Map<Serial, Record>, network: Network) -> Bool {
+  every serial, record in found { record.station == network.whereabouts.get(serial) }
+}
+
+spec fn are_true_to(found: Map<Serial, Record>, history: History) -> Bool {
+  every serial, record in found {
+    every duty in record.duties { duty.is_true_to(serial, history) }
+  }
+}
+
+spec fn Duty.is_true_to(self, serial: Serial, history: History) -> Bool {
+  every time: Moment {
+    if @start <= time and (if @end is some(end) { time < end }) {
+      history.network_at(time).whereabouts.get(serial) == @station
+    }
+  }
 }

@@ -159,6 +159,17 @@ pub spec fn Network.leads_to(self, action: Action, after: Network) -> Bool {
   }
 }
 
+// Whether the action takes an instrument only from where it is, brings only one that's free, and
+// leaves them all where the other network has them.
+pub spec fn Network.moves_to(self, action: Action, after: Network) -> Bool {
+  :work(station, step) = action else return identical(after.whereabouts, @whereabouts)
+  (if steps.taken(step) is some(serial) { @whereabouts.get(serial) == station })
+    and (if steps.brought(step) is some(serial) { not @whereabouts.has(serial) })
+    and every serial: Serial {
+      after.whereabouts.get(serial) == @station_after(station, step, serial)
+    }
+}
+
 spec fn Network.station_after(self, visited: Text, step: Step, serial: Serial) -> Text? {
   if steps.brought(step) == serial { return visited }
   if steps.taken(step) == serial { return none }
@@ -224,4 +235,10 @@ pub proof fn affects_one_station(
       after.has_setup(station, channel, catalog, setup)
     }
   }
+}
+
+pub proof fn moves_are_possible(before: Network, action: Action, after: Network, catalog: Catalog) {
+  require before.allows(action, catalog), before.leads_to(action, after)
+
+  claim before.moves_to(action, after)
 }
