@@ -17,6 +17,12 @@ pub const descriptions = """
   sensor THREE input=m/s output=V gain=200 paths=Z,N,E
   amplifier AMP input=V output=V gain=10
   recorder REC input=V gain=1000 paths=1,2
+  sensor MIC input=Pa output=mV gain=7 paths=Z
+  amplifier DUAL input=mV output=V gain=-3 paths=1,2
+  recorder MONO input=mV gain=64
+  instrument M1 model=MIC
+  instrument D1 model=DUAL
+  instrument Q1 model=MONO
   instrument S1 model=ONE
   instrument S2 model=ONE
   instrument T1 model=THREE

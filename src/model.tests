@@ -1,17 +1,21 @@
 // A slow, plain model of the rules. It works on names such as "T1:Z", traces every
 // channel on every day, and shares no code with the program.
-import ./helpers { described_log, described_periods }
+import random { Rng }
+import ./helpers { described_log, described_periods, mistakes_in }
 import ./history
-import ./lines { Mistakes }
 
-table Instrument | serial: Str | paths: Str | gain: Int {
-  s1             | "S1"        | "Z"        | 100
-  s2             | "S2"        | "Z"        | 100
-  t1             | "T1"        | "Z N E"    | 200
-  a1             | "A1"        | "1"        | 10
-  a2             | "A2"        | "1"        | 10
-  r1             | "R1"        | "1 2"      | 1000
-  r2             | "R2"        | "1 2"      | 1000
+table Instrument | serial: Str | model: Str | role: Str | paths: Str | input: Str | output: Str
+    | gain: Int {
+  s1 | "S1" | "ONE"   | "sensor"    | "Z"     | "m/s" | "V"      | 100
+  s2 | "S2" | "ONE"   | "sensor"    | "Z"     | "m/s" | "V"      | 100
+  t1 | "T1" | "THREE" | "sensor"    | "Z N E" | "m/s" | "V"      | 200
+  m1 | "M1" | "MIC"   | "sensor"    | "Z"     | "Pa"  | "mV"     | 7
+  a1 | "A1" | "AMP"   | "amplifier" | "1"     | "V"   | "V"      | 10
+  a2 | "A2" | "AMP"   | "amplifier" | "1"     | "V"   | "V"      | 10
+  d1 | "D1" | "DUAL"  | "amplifier" | "1 2"   | "mV"  | "V"      | -3
+  r1 | "R1" | "REC"   | "recorder"  | "1 2"   | "V"   | "counts" | 1000
+  r2 | "R2" | "REC"   | "recorder"  | "1 2"   | "V"   | "counts" | 1000
+  q1 | "Q1" | "MONO"  | "recorder"  | "1"     | "mV"  | "counts" | 64
 }
 
 table Output | text: Str {
@@ -19,16 +23,22 @@ table Output | text: Str {
   s2         | "S2:Z"
   z          | "T1:Z"
   n          | "T1:N"
+  m1         | "M1:Z"
   a1         | "A1:1"
   a2         | "A2:1"
+  d1         | "D1:1"
+  d1_second  | "D1:2"
 }
 
 table Input | text: Str {
   a1        | "A1:1"
   a2        | "A2:1"
+  d1        | "D1:1"
+  d1_second | "D1:2"
   r1        | "R1:1"
   r1_second | "R1:2"
   r2        | "R2:1"
+  q1        | "Q1:1"
 }
 
 table Code | text: Str {
@@ -44,11 +54,13 @@ table Channel | text: Str {
 table Value | number: Int {
   ten       | 10
   hundred   | 100
+  thousand  | 1000
 }
 
 type Move =
   | next_day
   | calibrate(Output, Value)
+  | calibrate_input(Input, Value)
   | install(Code, Instrument)
   | remove(Code, Instrument)
   | swap(Code, Instrument, Instrument)
@@ -71,9 +83,7 @@ fn owner(link: Str) -> Instrument {
   Instrument.all.first_where(each => link.starts_with(each.serial)) else panic("a known link")
 }
 
-fn Instrument.role(self) -> Str {
-  if self is :t1 { "S" } else { @serial[..1] }
-}
+fn path_of(link: Str) -> Str { link[3..] }
 
 fn date_of(day: Int) -> Text { "{2000 + day}-01-01" }
 
@@ -81,6 +91,8 @@ fn Move.written(self, day: Int) -> Text {
   (code, step) = match self {
     :next_day => return ""
     :calibrate(link, gain) => return "calibration {date_of(day)} {link.text} gain={gain.number}\n"
+    :calibrate_input(link, gain) =>
+      return "calibration {date_of(day)} {link.text} gain={gain.number}\n"
     :install(code, one) => (code, "install {one.serial}")
     :remove(code, one) => (code, "remove {one.serial}")
     :swap(code, one, other) => (code, "swap {one.serial} {other.serial}")
@@ -99,6 +111,7 @@ fn World.make(edit self, move: Move) -> Bool {
   match move {
     :next_day => @day += 1
     :calibrate(link, gain) => @calibrations.push((@day, link.text, gain.number))
+    :calibrate_input(link, gain) => @calibrations.push((@day, link.text, gain.number))
     :install(code, one) => @places.push((one, code))
     :remove(code, one) => {
       if not @places.has((one, code)) { return false }
@@ -107,7 +120,7 @@ fn World.make(edit self, move: Move) -> Bool {
       @taps.retain(tap => owner(tap.input) != one)
     }
     :swap(code, one, other) => {
-      if one == other or not @places.has((one, code)) or one.role() != other.role() { return false }
+      if one == other or not @places.has((one, code)) or one.role != other.role { return false }
       @places = @places.filter(place => place.0 != one) + [(other, code)]
       for edit cable in @cables {
         cable.0 = cable.0.replace(one.serial, other.serial)
@@ -138,11 +151,12 @@ fn World.is_possible(self) -> Bool {
     and @calibrations.all(one => @calibrations.count(it => it.0 == one.0 and it.1 == one.1) == 1)
     and @taps.all(tap => @taps.count(it => it.code == tap.code and it.channel == tap.channel) == 1)
     and @taps.all(
-      tap => owner(tap.input).role() == "R" and @places.has((owner(tap.input), tap.code))
+      tap => owner(tap.input).role == "recorder" and @places.has((owner(tap.input), tap.code))
     )
+    and @taps.all(tap => owner(tap.input).paths.contains(path_of(tap.input)))
     and @cables.all(((from, to)) => {
       @cables.count(other => other.1 == to) == 1
-        and owner(from).paths.contains(from[3..])
+        and [from, to].all(link => owner(link).paths.contains(path_of(link)))
         and Code.all.any(
           code => @places.has((owner(from), code)) and @places.has((owner(to), code))
         )
@@ -196,13 +210,15 @@ const first_moves: List<Move> = [
   :next_day,
 ]
 
-test "periods and refusals match the model's" (days_of_moves: [List<Move>; 4]) {
+// Makes a log of the possible moves, and expects each of the others to be refused at its own line.
+fn compare(moves: [Move]) {
   var world = World {}, days = List<World>(), earlier_text = "", today = ""
-  for move in first_moves + days_of_moves.flat_map(moves => moves + [Move.next_day]) {
+  for move in first_moves + moves + [Move.next_day] {
     written = move.written(world.day)
     var next = world
     if not next.make(move) {
-      expect history.read(described_log(today + written + earlier_text)) fails Mistakes { .. }
+      refusal = mistakes_in(() => _ = history.read(described_log(today + written + earlier_text)))
+      expect refusal.starts_with("log:{(today + written).count("\n")}: ")
       continue
     }
 
@@ -217,4 +233,52 @@ test "periods and refusals match the model's" (days_of_moves: [List<Move>; 4]) {
   }
 
   expect described_periods(earlier_text) == modeled_periods(days)
+}
+
+test "periods and refusals match the model's" (days_of_moves: [List<Move>; 4]) {
+  compare(days_of_moves.flat_map(moves => moves + [Move.next_day]))
+}
+
+fn pick<T: Copy>(edit rng: Rng, choices: [T]) -> T { choices[rng.below(choices.size)] }
+
+// Returns a move of one kind. The kinds that build up a station are there more than once.
+fn random_move(edit rng: Rng, kind: Int) -> Move {
+  (code, channel, value) =
+    (pick(edit rng, Code.all), pick(edit rng, Channel.all), pick(edit rng, Value.all))
+  (one, other) = (pick(edit rng, Instrument.all), pick(edit rng, Instrument.all))
+  (from, to) = (pick(edit rng, Output.all), pick(edit rng, Input.all))
+  match kind {
+    0..=2 => :next_day
+    3 => :calibrate(from, value)
+    4 => :calibrate_input(to, value)
+    5..=7 => :install(code, one)
+    8 => :remove(code, one)
+    9..=10 => :swap(code, one, other)
+    11..=15 => :plug(code, from, to)
+    16 => :unplug(code, from, to)
+    17..=18 => :record(code, channel, to, value)
+    else => :stop(code, channel)
+  }
+}
+
+// Most generated moves are impossible, so the test above seldom gets far from its first moves. This
+// one draws again until a move is possible, and keeps only a few of those that weren't.
+test "a long, busy log matches the model's too" (seed: u64) {
+  var rng = random.new(seed), world = World {}, moves = List<Move>()
+  for move in first_moves { _ = world.make(move) }
+  for _ in 0..60 {
+    kind = rng.below(20)
+    for _ in 0..40 {
+      move = random_move(edit rng, kind)
+      var next = world
+      is_possible = next.make(move)
+      if is_possible or rng.below(100) == 0 { moves.push(move) }
+      if is_possible {
+        world = next
+        break
+      }
+    }
+  }
+
+  compare(moves)
 }
