@@ -1,7 +1,4 @@
-import time
-import ./history
 import ./lines { LogFile, Mistakes }
-import ./timeline { Period }
 
 pub fn log(text: Str) -> List<LogFile> { [LogFile { name: "log", contents: copy text.bytes }] }
 
@@ -36,14 +33,4 @@ pub const descriptions = """
 
 pub fn described_log(text: Str) -> List<LogFile> {
   [LogFile { name: "descriptions", contents: copy descriptions.bytes }] + log(text)
-}
-
-pub fn described_periods(text: Str) -> List<Text> {
-  found = history.read(described_log(text))
-  found.periods().map(each => {
-    Period { start, end, setup } = each.period
-    dates = "{time.date(start)}..{end.map(moment => "{time.date(moment)}") else ""}"
-    stages = setup.stages.map(stage => "{stage.link}={stage.gain}").join(" ")
-    "{each.station} {each.channel} {dates} {stages} at {setup.rate}"
-  })
 }

@@ -1,4 +1,5 @@
-import ./helpers { described_log, described_periods, mistakes_in }
+import time
+import ./helpers { described_log, mistakes_in }
 
 const opening = """
   visit 2024-01-01 EAST
@@ -7,6 +8,16 @@ const opening = """
     plug A1 R1:1
     record HHZ R1:1 rate=100
   """
+
+fn described_periods(text: Str) -> List<Text> {
+  history = read(described_log(text))
+  history.periods().map(each => {
+    Period { start, end, setup } = each.period
+    dates = "{time.date(start)}..{end.map(moment => "{time.date(moment)}") else ""}"
+    stages = setup.stages.map(stage => "{stage.link}={stage.gain}").join(" ")
+    "{each.station} {each.channel} {dates} {stages} at {setup.rate}"
+  })
+}
 
 // Continues the opening visit, and leaves out the year and the usual rate.
 fn periods_after(text: Str) -> List<Text> {

@@ -1,8 +1,13 @@
 // A slow, plain model of the rules. It works on names such as "T1:Z", traces every
 // channel on every day, and shares no code with the program.
+import csv
+import json { Json }
 import random { Rng }
-import ./helpers { described_log, described_periods, mistakes_in }
-import ./history
+import ./descriptions
+import ./helpers { described_log, mistakes_in }
+import ./history { History }
+import ./instruments
+import ./reports
 
 table Instrument | serial: Str | model: Str | role: Str | paths: Str | input: Str | output: Str
     | gain: Int {
@@ -174,29 +179,225 @@ fn World.links_to(self, last: Str) -> List<Text> {
   links
 }
 
-fn World.readings(self, code: Code, channel: Channel) -> Text? {
+// A channel's rate, and each link of its chain with its gain.
+data Readings { rate: Int, chain: List<(Text, Int)> }
+data Span { code: Code, channel: Channel, start: Text, end: Text?, readings: Readings }
+
+fn World.readings(self, code: Code, channel: Channel) -> Readings? {
   tap = try @taps.first_where(tap => tap.code == code and tap.channel == channel)
-  stages = @links_to(tap.input).map(link => {
-    "{link}={@calibrations.last_where(each => each.1 == link)?.2 else owner(link).gain}"
+  chain = @links_to(tap.input).map(link => {
+    (link, @calibrations.last_where(each => each.1 == link)?.2 else owner(link).gain)
   })
 
-  "{stages.join(" ")} at {tap.rate}"
+  Readings { rate: tap.rate, chain }
 }
 
-fn modeled_periods(days: [World]) -> List<Text> {
-  var periods = List<Text>()
+fn time_of(day: Int) -> Text { "{date_of(day)}T00:00:00Z" }
+
+fn modeled_spans(days: [World]) -> List<Span> {
+  var spans = List<Span>()
   for code in Code.all {
     for channel in Channel.all {
       for run in days.chunks_by(world => world.readings(code, channel)) {
         readings = run[0].readings(code, channel) else continue
         end_day = run[0].day + run.size
-        end = if end_day < days.size { date_of(end_day) } else { "" }
-        periods.push("{code.text} {channel.text} {date_of(run[0].day)}..{end} {readings}")
+        end: Text? = if end_day < days.size { time_of(end_day) } else { none }
+        spans.push(Span { code, channel, start: time_of(run[0].day), end, readings })
       }
     }
   }
 
-  periods
+  spans
+}
+
+fn Readings.problem(self) -> Text? {
+  first = @chain[0].0
+  if owner(first).role != "sensor" { return "missing link: nothing is plugged into {first}" }
+  for i in 1..@chain.size {
+    (from, to) = (@chain[i - 1].0, @chain[i].0)
+    (gives, takes) = (owner(from).output, owner(to).input)
+    if gives != takes {
+      return "mismatched units: {from} gives {gives} but {to} takes {takes}"
+    }
+  }
+
+  none
+}
+
+// The files, as someone who reads them would declare them.
+data StationFile { station: Text, channels: List<ChannelInFile> }
+data ChannelInFile { channel: Text, periods: List<PeriodInFile> }
+
+data PeriodInFile {
+  start: Text,
+  end: Text?,
+  sample_rate: F64,
+  unit: Text? = none,
+  sensitivity: F64? = none,
+  conversion_factor: F64? = none,
+  problem: Text? = none,
+  stages: List<StageInFile>,
+}
+
+data StageInFile {
+  kind: Text,
+  model: Text,
+  serial: Text,
+  path: Text,
+  input_unit: Text,
+  output_unit: Text,
+  gain: F64,
+}
+
+StationFile is Json
+
+fn Span.in_file(self) -> PeriodInFile {
+  chain = @readings.chain
+  stages = chain.map(((link, gain)) => {
+    one = owner(link)
+    StageInFile {
+      kind: one.role,
+      model: one.model,
+      serial: one.serial,
+      path: path_of(link),
+      input_unit: one.input,
+      output_unit: one.output,
+      gain: F64(gain),
+    }
+  })
+
+  period = PeriodInFile { start: @start, end: @end, sample_rate: F64(@readings.rate), stages }
+  if @readings.problem() is some(problem) { return PeriodInFile { ..period, problem } }
+
+  var sensitivity = 1
+  for (_, gain) in chain { sensitivity *= gain }
+  PeriodInFile {
+    ..period,
+    unit: stages[0].input_unit,
+    sensitivity: F64(sensitivity),
+    conversion_factor: reciprocal(sensitivity),
+  }
+}
+
+// Does long division to 12 significant digits, and rounds a tie to even.
+fn reciprocal(divisor: Int) -> F64 {
+  var digits = 0, places = -1, rest = 1
+  while digits < 100_000_000_000 {
+    digits = digits * 10 + rest / divisor.abs()
+    rest = rest % divisor.abs() * 10
+    places += 1
+  }
+
+  if rest > 5 * divisor.abs() or (rest == 5 * divisor.abs() and digits % 2 == 1) { digits += 1 }
+  F64.from_decimal(digits * divisor.sign(), -places)
+}
+
+fn compare_station_files(found: History, spans: [Span]) {
+  for code in Code.all {
+    runs = spans.filter(span => span.code == code)
+    channels = runs.chunks_by(span => span.channel).map(run => {
+      ChannelInFile { channel: run[0].channel.text, periods: run.map(span => span.in_file()) }
+    })
+
+    written =
+      descriptions.station_json(found.catalog.stations[code.text], found.timelines[code.text])
+    expect json.decode<StationFile>(written) == StationFile { station: code.text, channels }
+  }
+}
+
+fn compare_factors(found: History, spans: [Span]) {
+  written = descriptions.factors_csv(found)
+  var table = csv.named_reader(written, ',')
+  for span in spans {
+    expect table.next()
+    period = span.in_file()
+    for (column, text) in [
+      ("station", span.code.text),
+      ("channel", span.channel.text),
+      ("start", period.start[..]),
+      ("end", period.end else ""),
+      ("unit", period.unit else ""),
+      ("problem", period.problem else ""),
+    ] {
+      expect table.get(column) == text
+    }
+
+    expect table.get("sample_rate")?.to_float() == period.sample_rate
+    expect table.get("sensitivity")?.to_float() == period.sensitivity
+    expect table.get("conversion_factor")?.to_float() == period.conversion_factor
+  }
+
+  expect not table.next()
+}
+
+fn compare_summary(found: History, spans: [Span]) {
+  problems = spans.filter_map(span => {
+    dates = if span.end is some(end) { "{span.start} to {end}" } else { "since {span.start}" }
+    "{span.code.text} {span.channel.text} {dates}: {try span.readings.problem()}"
+  })
+
+  totals = "2 stations, 10 instruments, {spans.size.with_noun("period", "periods")}"
+  expect reports.summary(found)
+    == problems + ["{totals}, {problems.size} with no conversion factor"]
+}
+
+// What a move adds to this instrument's history.
+fn Move.remark(self, subject: Instrument) -> Text? {
+  (link, gain) = match self {
+    :install(code, one) if one == subject => return "installed at {code.text}"
+    :remove(code, one) if one == subject => return "removed from {code.text}"
+    :swap(code, one, other) if one == subject =>
+      return "removed from {code.text}, replaced by {other.serial}"
+    :swap(code, one, other) if other == subject =>
+      return "installed at {code.text}, replacing {one.serial}"
+    :calibrate(link, gain) => (link.text, gain)
+    :calibrate_input(link, gain) => (link.text, gain)
+    else => return none
+  }
+
+  if owner(link) != subject { return none }
+  "path {path_of(link)} calibrated, gain {gain.number}"
+}
+
+// The lines of an instrument's file, with one space between words and no blank lines.
+fn modeled_history(
+  one: Instrument,
+  world: World,
+  made: [(Int, Move)],
+  spans: [Span],
+) -> List<Text> {
+  events = made.filter_map(((day, move)) => "{time_of(day)} {try move.remark(one)}")
+  periods = spans.sorted_by(span => span.start[..]).flat_map(span => {
+    place = "{span.start} {span.end else "ongoing"} {span.code.text} {span.channel.text}"
+    span.readings.chain
+      .filter(((link, _)) => owner(link) == one)
+      .map(((link, gain)) => "{place} {path_of(link)} {gain}")
+  })
+
+  heading: List<Text> = [
+    "Serial {one.serial}",
+    "Model {one.model} ({one.role})",
+    "Nominal gain {one.gain} {one.output} per {one.input}",
+    "Station {world.places.first_where(each => each.0 == one)?.1.text else "not installed"}",
+  ]
+
+  heading
+    + section("Events", "Time Event Note", events)
+    + section("Channel periods", "Start End Station Channel Path Gain", periods)
+}
+
+fn section(title: Str, columns: Str, rows: List<Text>) -> List<Text> {
+  if rows.is_empty() { ["{title}: none"] } else { ["{title}:", "{columns}"] + rows }
+}
+
+fn compare_instruments(found: History, world: World, made: [(Int, Move)], spans: [Span]) {
+  records = instruments.records(found)
+  expect records.size == Instrument.all.size
+  for one in Instrument.all {
+    written = records[one.serial].text(one.serial, found.catalog.model_of(one.serial))
+    squeezed = written.lines().filter(line => line != "").map(line => line.words().list().join(" "))
+    expect squeezed == modeled_history(one, world, made, spans)
+  }
 }
 
 // Without these, few generated logs would ever have a whole chain.
@@ -212,7 +413,8 @@ const first_moves: List<Move> = [
 
 // Makes a log of the possible moves, and expects each of the others to be refused at its own line.
 fn compare(moves: [Move]) {
-  var world = World {}, days = List<World>(), earlier_text = "", today = ""
+  var world = World {}, days = List<World>(), made = List<(Int, Move)>()
+  var earlier_text = "", today = ""
   for move in first_moves + moves + [Move.next_day] {
     written = move.written(world.day)
     var next = world
@@ -223,6 +425,7 @@ fn compare(moves: [Move]) {
     }
 
     today += written
+    made.push((world.day, move))
     if move is :next_day {
       days.push(world)
       earlier_text = today + earlier_text  // The latest day comes first, so the log is unsorted.
@@ -232,10 +435,15 @@ fn compare(moves: [Move]) {
     world = next
   }
 
-  expect described_periods(earlier_text) == modeled_periods(days)
+  found = history.read(described_log(earlier_text))
+  spans = modeled_spans(days)
+  compare_station_files(found, spans)
+  compare_factors(found, spans)
+  compare_summary(found, spans)
+  compare_instruments(found, world, made, spans)
 }
 
-test "periods and refusals match the model's" (days_of_moves: [List<Move>; 4]) {
+test "the files and the refusals match the model's" (days_of_moves: [List<Move>; 4]) {
   compare(days_of_moves.flat_map(moves => moves + [Move.next_day]))
 }
 
