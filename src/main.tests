@@ -1,6 +1,8 @@
 // These tests run the real main on a simulated machine.
+import sim
 import server/scenarios {
-  CommandResult, check_all_or_nothing, check_concurrent, read_file, run_command, write_file,
+  CommandResult, check_all_or_nothing, check_concurrent, main_host, read_file, run_command,
+  write_file,
 }
 
 const equipment: [u8] = embed "../example/equipment.txt"
@@ -89,6 +91,44 @@ test "a folder that holds someone's own file isn't replaced" with scenarios {
     }
 
     expect read_file("o/{name}") == "mine"
+  })
+}
+
+test "a folder that no build wrote isn't replaced, even if its files have a build's names"
+    with scenarios {
+  with_example(() => {
+    write_file("o/factors.csv", "mine")
+    expect run_command("build equipment --out o").exit_code == 3
+    expect read_file("o/factors.csv") == "mine"
+  })
+}
+
+test "someone's own file isn't replaced by a new one of the same name" with scenarios {
+  with_earlier_build(() => {
+    write_file("o/stations/C.json", "mine")
+    expect run_command("build new --out o").exit_code == 3
+    expect read_file("o/stations/C.json") == "mine"
+  })
+}
+
+test "a file that's saved while a build is writing its own isn't lost" with scenarios {
+  operation = each(1..=200)
+  with_earlier_build(() => {
+    (_, was_writing) = sim.pause_at_file_operation(
+      operation,
+      1m,
+      () => run_command("build new --out o"),
+      _ => {
+        write_file("o/notes.txt", "mine")
+        var has_last_file = false
+        main_host()
+          .edit_disk(disk => has_last_file = disk.files.any((name, _) => name.ends_with("C.json")))
+        not has_last_file
+      },
+    )
+
+    if operation == 200 { expect was_writing is none }  // So no operation was left out.
+    if was_writing == true { expect read_file("o/notes.txt") == "mine" }
   })
 }
 

@@ -8,6 +8,7 @@ import ./instruments
 
 // This file lists what a build wrote, which is all that the next build may replace.
 const manifest_name = ".stationlog-files"
+const subfolders: List<Text> = ["stations", "instruments"]
 
 pub data ForeignFile { name: Text }
 
@@ -20,16 +21,18 @@ pub fn save(history: History, folder: Path) {
   }
 
   file_trees.save_tree_with(folder, options, tree => {
-    // Checking in here keeps another build from replacing the folder while it's being listed.
-    check_is_ours(folder)
     names = add_files(edit tree, history)
     tree.add_file(manifest_name, add => add("{names.join("\n")}\n"))
+
+    // Checking in here keeps another build from replacing the folder while it's being listed, and
+    // checking last finds a file that someone saved while ours were being written.
+    check_is_ours(folder)
   })
 }
 
 // Returns the names of the files and folders.
 fn add_files(edit tree: TreeWriter, history: History) -> List<Text> {
-  var names: List<Text> = ["stations", "instruments"]
+  var names = subfolders
   for name in names { tree.add_folder(name) }
 
   add_file(edit tree, edit names, "factors.csv", descriptions.factors_csv(history))
@@ -56,8 +59,8 @@ fn check_is_ours(folder: Path) {
   manifest = io.read_text("{folder}/{manifest_name}") catch io.Error { reason: :missing, .. } { "" }
   ours = Set.of(manifest.lines())
   for entry in io.walk(folder, below => ours.has(below)) {
-    if entry.name != manifest_name and not ours.has(entry.name) {
-      fail ForeignFile { name: entry.name }
-    }
+    is_listed = entry.name == manifest_name or ours.has(entry.name)
+    is_right_kind = entry.stat.kind == if subfolders.has(entry.name) { :folder } else { :file }
+    if not (is_listed and is_right_kind) { fail ForeignFile { name: entry.name } }
   }
 }

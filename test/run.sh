@@ -18,3 +18,27 @@ code=0
 "$PROGRAM" check "$example/visits.txt" 2> errors || code=$?
 test "$code" = 1
 grep -qF 'visits.txt:1: no station RIM is described' errors
+
+# Someone's own link or file is left alone, even where a build once had something of that name.
+refused() {
+  code=0
+  "$PROGRAM" build "$example/equipment.txt" --out "$1" > printed 2> errors || code=$?
+  test "$code" = 3
+}
+
+rm -r history/stations
+ln -s ../first/stations history/stations
+refused history
+test -L history/stations
+
+rm history/stations
+echo mine > history/stations
+refused history
+grep -qx mine history/stations
+
+# The folder can't be a link, and the one above it has to exist.
+ln -s first link
+refused link
+test -L link
+refused missing/history
+test ! -e missing
