@@ -65,5 +65,7 @@ test "a name is described once, whatever its case" {
     == "log:6: instrument s1 is already described at log:1"
   expect mistakes("{described}\nstation SUMT")
     == "log:6: station SUMT is already described at log:5"
+  expect mistakes("{described}\nrecorder t120 input=V gain=1")
+    == "log:6: model t120 is already described at log:3"
   expect mistakes("{described}\nstation S1") == ""
 }

@@ -22,6 +22,23 @@ test "events are in order of time, and then as they were written" {
   expect events[3].action is :calibrate(Link { serial: "S1", path: "Z" }, _)
 }
 
+test "events are ordered by the instant that they mean, and then by the order of their files" {
+  first = described_log("visit 2024-01-01T23:00-10:00 EAST\ninstall S1")
+  second =
+    log("visit 2024-01-02T09:00 EAST\ninstall S2\nvisit 2024-01-02T08:59:59 EAST\ninstall T1")
+  expect events_of(first + second).map(event => event.action)
+    == ["T1", "S1", "S2"].map(serial => Action.work("EAST", :install(serial)))
+  expect events_of(second + first).map(event => event.action)
+    == ["T1", "S2", "S1"].map(serial => Action.work("EAST", :install(serial)))
+}
+
+test "a calibration needs its time and its path, and a visit its time and its station" {
+  expect mistakes("calibration S1 gain=1\nvisit EAST") == """
+    log:1: wrong number of words, expected: calibration TIME SERIAL:PATH gain=NUMBER [note=TEXT]
+    log:2: wrong number of words, expected: visit TIME STATION [note=TEXT]
+    """
+}
+
 test "a step belongs to the visit just above it, in the same file" {
   message = "install has to follow a visit, or another of its steps"
   expect mistakes("install S1") == "log:1: {message}"

@@ -78,3 +78,18 @@ test "a step that can't have happened is reported with its line and time" {
   expect mistakes_in(() => _ = read(log))
     == "log:2: A1 is still installed at EAST (2024-02-01T00:00:00Z)"
 }
+
+test "only the first round with mistakes is reported, and the replay stops at its first" {
+  rounds = [
+    "instal S1",
+    "station EAST",
+    "instrument X model=NONE",
+    "calibration 2024-01-01 S9 gain=1",
+    "visit 2024-01-01 EAST\nremove S1\nremove S2",
+  ]
+
+  first = each(0..rounds.size)
+  found = mistakes_in(() => _ = read(described_log(rounds[first..].join("\n"))))
+  expect found.lines().size == 1
+    and found.starts_with(if first == 4 { "log:2: " } else { "log:1: " })
+}

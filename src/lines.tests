@@ -40,6 +40,7 @@ test "a time is in UTC unless it has an offset" {
     ("2024-02-29T14:30", "2024-02-29T14:30:00Z"),
     ("2024-02-29T14:30:05Z", "2024-02-29T14:30:05Z"),
     ("2024-02-29T14:30-10:00", "2024-03-01T00:30:00Z"),
+    ("2016-12-31T23:59:60", "2017-01-01T00:00:00Z"),
     ("9999-12-31T23:59:59", "9999-12-31T23:59:59Z"),
   ] {
     expect time_text(any_line().time(written)) == meant

@@ -27,6 +27,9 @@ data NotSaved { reason: Text }
 Options is cli.Cli { command as "COMMAND" }
 Build is cli.Cli { out as "-o --out FOLDER" }
 
+// Nothing else is ever written or removed.
+claim never uses files except [files.read, output.save]
+
 fn read_history(logs: Logs) -> History {
   history.read(logs.map(log => LogFile { name: "{log}", contents: io.read(log.path()) }))
 }
@@ -48,8 +51,11 @@ fn print_summary(found: History) {
 }
 
 fn run(command: Command) {
-  // Nothing is saved unless the whole log was read without a mistake.
-  claim before output.save(_, _) { history.read returned _ }
+  // Nothing is saved but the history of a log that was read without a mistake.
+  claim before output.save(saved, _) {
+    last history.read returned found and identical(saved, found)
+  }
+
   claim if command is :check(_) { output.save never called }
 
   match command {

@@ -13,6 +13,16 @@ const subfolders: List<Text> = ["stations", "instruments"]
 pub data ForeignFile { name: Text }
 
 pub fn save(history: History, folder: Path) {
+  // The folder is replaced only if it was found to be ours, after our last file was written.
+  claim if succeeds { check_is_ours(folder) returned _ }
+  claim before TreeWriter.add_file(_, _, _) { not check_is_ours called }
+  claim never uses files except [
+    files.read,
+    file_trees.save_tree_with,
+    TreeWriter.add_file,
+    TreeWriter.add_folder,
+  ]
+
   options = system.TreeOptions {
     max_total_bytes: Size.largest(),
     max_entries: Size.largest(),
