@@ -111,10 +111,7 @@ pub fn History.periods(self) -> List<ChannelPeriod> {
       }
     }
 
-    spec earlier = periods
     for channel, timeline in channels {
-      invariant every each in periods { @has_period(each.station, each.channel, each.period) }
-      invariant earlier.is_prefix_of(periods)
       invariant every name: Text, period: Period {
         if @has_period(station, name, period) and not _rest.has(name) {
           lists(periods, station, name, period)

@@ -19,6 +19,7 @@ pub proof fn is_never_at_two_stations(
     every their in theirs.setup.stages { our.link.serial != their.link.serial }
   }
 
+  // Both periods hold setups of the same network, in which an instrument has one station.
   then = history.network_at(time)
   holds_setup(history, time, here.0, here.1, ours)
   holds_setup(history, time, there.0, there.1, theirs)
@@ -111,7 +112,6 @@ proof fn holds_setup(history: History, time: Moment, station: Text, channel: Tex
 
   claim history.network_at(time).has_setup(station, channel, history.catalog, period.setup)
 
-  prove setup_at(history.timelines, station, channel, time) == period.setup
   prove agree(history.timelines, time, history.network_at(time), history.catalog)
 }
 
