@@ -42,7 +42,11 @@ pub type Refusal =
   | already_recording(channel: Text)
   | not_recording(channel: Text)
 
-pub fn Site.new() -> Site { Site {} }
+pub fn Site.new() -> Site {
+  claim result.installed.is_empty() and result.cables.is_empty() and result.channels.is_empty()
+
+  Site {}
+}
 
 pub fn Site.work(edit self, step: Step, catalog: Catalog) {
   proved require if steps.brought(step) is some(serial) { not @installed.has(serial) }
