@@ -63,6 +63,10 @@ fn replay(take dated: List<Event>, take described: Catalog) -> History {
   for at, event in dated {
     invariant is_replay(networks, dated[..at], described) and identical(networks[at], network)
     invariant stale.is_empty() or (0 < at < dated.size and dated[at - 1].time == dated[at].time)
+    invariant if dated.get(at) is some(next) {
+      every _, channels in timelines { last_changed_before(channels, next.time) }
+    }
+
     invariant every done in 0..at {
       every time: Moment {
         if is_between(time, dated, done) { agree(timelines, time, networks[done], described) }
@@ -133,6 +137,9 @@ fn trace_stations(
   stations: Set<Text>,
   described: Catalog,
 ) {
+  proved require every _, channels in timelines { last_changed_before(channels, now) }
+
+  claim every _, channels in timelines { last_changed_by(channels, now) }
   claim every time: Moment, station: Text, channel: Text {
     setup = setup_at(timelines, station, channel, time)
     if now <= time and stations.has(station) {
@@ -143,6 +150,10 @@ fn trace_stations(
   }
 
   for station in stations {
+    invariant every code, channels in timelines {
+      last_changed_by(channels, now) and (not _rest.has(code) or last_changed_before(channels, now))
+    }
+
     invariant every time: Moment, code: Text, channel: Text {
       setup = setup_at(timelines, code, channel, time)
       if now <= time and stations.has(code) and not _rest.has(code) {
@@ -163,6 +174,9 @@ fn trace_channels(
   station: Text,
   described: Catalog,
 ) {
+  proved require last_changed_before(timelines, now)
+
+  claim last_changed_by(timelines, now)
   claim every time: Moment, channel: Text {
     setup = channel_setup_at(timelines, channel, time)
     if now <= time {
@@ -174,6 +188,7 @@ fn trace_channels(
 
   recorded = network.sites[station].channels
   for channel, _ in recorded {
+    invariant last_changed_before(timelines, now)
     invariant every time: Moment, name: Text {
       channel_setup_at(timelines, name, time) == channel_setup_at(old timelines, name, time)
     }
@@ -187,6 +202,10 @@ fn trace_channels(
 
   spec before = timelines
   for channel, edit timeline in timelines {
+    invariant every name, each in timelines {
+      if _rest.has(name) { each.last_changed_before(now) } else { each.last_changed_by(now) }
+    }
+
     invariant every name: Text { timelines.has(name) == before.has(name) }
     invariant every time: Moment, name: Text {
       setup = channel_setup_at(timelines, name, time)
@@ -240,6 +259,14 @@ spec fn agree(timelines: Timelines, time: Moment, network: Network, described: C
   every station: Text, channel: Text {
     network.has_setup(station, channel, described, setup_at(timelines, station, channel, time))
   }
+}
+
+spec fn last_changed_before(timelines: Map<Text, Timeline>, time: Moment) -> Bool {
+  every _, timeline in timelines { timeline.last_changed_before(time) }
+}
+
+spec fn last_changed_by(timelines: Map<Text, Timeline>, time: Moment) -> Bool {
+  every _, timeline in timelines { timeline.last_changed_by(time) }
 }
 
 spec fn setup_at(timelines: Timelines, station: Text, channel: Text, time: Moment) -> Setup? {

@@ -31,6 +31,9 @@ pub fn Timeline.new() -> Timeline { Timeline {} }
 // Says what the setup is from `now` on, which is none while the channel isn't recorded.
 pub fn Timeline.update(edit self, now: Moment, take setup: Setup?) {
   require if @periods.last() is some(last) { (last.end else last.start) < now }
+  proved require @last_changed_before(now)
+
+  claim @last_changed_by(now)
 
   // The past is left as it was, and from now on the channel has this setup and no other.
   claim every time: Moment, other: Setup {
@@ -62,6 +65,14 @@ pub spec fn Timeline.setup_at(self, time: Moment) -> Setup? {
     or any period in @periods { period.includes(time) and result == period.setup }
 
   @periods.first_where(period => period.includes(time))?.setup
+}
+
+pub spec fn Timeline.last_changed_before(self, time: Moment) -> Bool {
+  if @periods.last() is some(last) { (last.end else last.start) < time }
+}
+
+pub spec fn Timeline.last_changed_by(self, time: Moment) -> Bool {
+  if @periods.last() is some(last) { (last.end else last.start) <= time }
 }
 
 spec fn Timeline.has(self, time: Moment, setup: Setup) -> Bool {
