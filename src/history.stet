@@ -109,11 +109,6 @@ pub fn History.periods(self) -> List<ChannelPeriod> {
   var periods = List<ChannelPeriod>()
   for station, channels in @timelines {
     invariant every each in periods { @has_period(each.station, each.channel, each.period) }
-    invariant every code: Text, name: Text, period: Period {
-      if @has_period(code, name, period) and not _rest.has(code) {
-        lists(periods, code, name, period)
-      }
-    }
 
     for channel, timeline in channels {
       invariant every name: Text, period: Period {

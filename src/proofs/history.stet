@@ -19,9 +19,10 @@ pub proof fn is_never_at_two_stations(
     every their in theirs.setup.stages { our.link.serial != their.link.serial }
   }
 
-  // Both periods hold setups of the same network, in which an instrument has one station.
   then = history.network_at(time)
   holds_setup(history, time, here.0, here.1, ours)
+
+  // The other period holds a setup of the same network, in which an instrument has one station.
   holds_setup(history, time, there.0, there.1, theirs)
   network.chains_share_nothing(then, history.catalog, here, there, ours.setup, theirs.setup)
 }
