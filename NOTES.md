@@ -8,6 +8,7 @@ SPEC.md is a brief, so these were decided here. The owner may want them otherwis
 - **Are V and mV mismatched?** Yes. Units are compared as they're written, and never converted.
 - **Which format do the station files have?** JSON. StationXML would need what the brief doesn't have staff describe, such as orientations and frequency responses.
 - **Can a chain span stations,** as with a radio link to a central recorder? No. A cable joins two instruments at one station.
+- **Should a file that's saved in the output folder during a build always survive?** Rule 6 asks for that, and there's still a gap: one that's saved between the build's last look at the folder and the swap, while the new folder is being synced, is lost. Closing it means moving the old folder aside and removing only what a build wrote, which needs the right to write beside `--out`.
 
 ## Rules that must always hold
 1. A channel's periods never overlap.
@@ -28,5 +29,7 @@ SPEC.md is a brief, so these were decided here. The owner may want them otherwis
 - A gain or a rate is read as a 64-bit float, which keeps at least 15 digits at any ordinary size. It can't be zero, and a rate can't be negative.
 - A conversion factor is 1 divided by the sensitivity, rounded to 12 significant digits, with ties to even.
 - A log is checked in rounds: its lines, its models and stations, its instruments, its dated lines, and the replay. Only the first round with mistakes is reported, and the replay stops at its first.
+- A leap second, such as 23:59:60, is read as the second after it.
+- A link in the output folder is never a build's. Nor is a file in place of one of its folders, or the reverse.
 - Every described station and instrument gets a file, even if it was never used.
 - The folder above `--out` has to exist, and `--out` can't be `.` or a link.

@@ -16,7 +16,7 @@ Both commands list the periods that have no conversion factor, and why. `build` 
 
 A sensitivity is in counts per `unit`. Multiply a reading in counts by the conversion factor to get it in that unit. A period includes its start and not its end, and has no end if it's still going on.
 
-`build` replaces the whole folder, along with any edits to its files. It refuses a folder that holds anything that a build didn't write.
+`build` replaces the whole folder, along with any edits to its files. It refuses a folder that holds anything that a build didn't write. It looks just before it syncs the new folder and swaps it in, so don't save your own files there while it runs.
 
 The exit code is 1 for a mistake in the log, which is reported with its file and line, 2 for a wrong option or a log that can't be read, and 3 if the folder can't be written. A period with no factor is part of the history, so the code is still 0.
 
@@ -63,18 +63,38 @@ A log may be spread over several files, and its descriptions, calibrations and v
 
 ## What's proved, and what's tested
 
-Proved, for every input:
+The proofs begin with the descriptions and events that were read from the log, and end with the entries that the files are written from. They hold for every input on which the program gives an answer.
+
+Proved of the steps (src/steps.stet says what each one means):
+
+- Events are replayed in order of time, starting with nothing installed. Each is accepted exactly if it's possible, and then changes the instruments, cables, channels or gain that it should, and nothing else.
+- No instrument is ever installed at two stations, and no cable or channel is attached to an instrument that's elsewhere.
+- Cables never form a loop, so tracing ends. It follows the cables as far back as they go.
+
+Proved of the periods:
 
 - A channel's periods never overlap, and none is empty.
-- Given a channel's traced chain and sample rate at each moment, its periods hold exactly those, and a new one begins exactly when they change.
-- As the log is replayed, no instrument is ever installed at two stations, no cable or channel is attached to an instrument that's elsewhere, and two stations' chains have no instrument in common.
-- Tracing follows the cables, and goes back as far as they do.
-- A period gets a conversion factor if its chain starts at a sensor and its units match at every cable, and otherwise gets none.
-- A chain's sensitivity is the exact product of its stages' gains.
-- `check` never saves the folder, and `build` saves it only after the log has been read with no mistake found.
+- At any time, a channel has a period exactly if it's being recorded. That period holds the channel's rate and its whole chain, as the events up to then left them.
+- A period begins exactly when recording starts, or the rate or anything in the chain changes.
+- Each stage has its model's units. Its gain is that of its path's latest calibration, or else its model's.
+- No instrument is in periods of two stations at once.
+
+Proved of what goes into the files:
+
+- The entries made for a station's file cover each period of each channel. An entry has its period's own times, rate and stages.
+- The list of periods that's made for `factors.csv` and the summary has every period, under its own station and channel.
+- An entry has a conversion factor if its chain starts at a sensor and its units match at every cable. Otherwise it has none, and names the first fault.
+- Its sensitivity is the exact product of its stages' gains. Its conversion factor is 1 divided by that, rounded to 12 significant digits, with ties to even.
+- An instrument's history ends with it where the replay left it. All through each period that it lists, the instrument was at that period's station. The code that notes an installation is reached only if the instrument is free, and the code that notes a removal only if it's at that station.
+- `check` writes no file. `build` writes files only by saving its folder, from a log that was read with no mistake found. That succeeds only if the folder passed the check for other people's files, after the last new file was written.
 
 Only tested:
 
-- Reading the log, what each step does to the wiring and when it's refused, which gain a stage has, and that every affected channel is traced again after each event. Besides examples, generated logs are compared with a plain model.
-- Rounding the conversion factor, printing numbers, and the text of the files, including the instruments' histories. The figures from a log of 30,000 visits and as many calibrations are compared with a separate calculation.
-- That the folder is the old one or the new one after a kill, a power cut, a failing disk or two builds at once, and that a folder with someone's own file is left alone.
+- Reading the log: its words, numbers and times, the order of events with the same time, and the mistakes that are found before the replay, such as a cable into a sensor or a swap for another kind of instrument.
+- Turning entries into text: printing numbers, times and problems, JSON, making the table's rows from the entries, the order of rows and that none is repeated, the summary, and which text goes in which file.
+- The rest of an instrument's history: its wording, that no event or period is left out, and each period's channel, path and gain.
+- Which files count as someone's own, and that the folder is the old one or the new one after a kill, a power cut, a failing disk or two builds at once.
+
+Besides examples, generated logs are compared with a plain model (src/model.tests), on each refusal's line, the summary and all three kinds of file. The figures from a log of 30,000 visits and as many calibrations are compared with a separate calculation.
+
+It isn't proved that the program never panics. That every serial and station in an event was described, that a sensitivity isn't zero, and that a number prints as valid JSON are checked at run time.
