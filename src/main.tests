@@ -80,6 +80,20 @@ test "a log with a mistake leaves the last build as it was" with scenarios {
   })
 }
 
+test "a log whose lines end in CR alone isn't taken for one comment" with scenarios {
+  with_example(() => {
+    expect run_command("build equipment visits --out o").exit_code == 0
+    factors = read_file("o/factors.csv")
+    write_file("mac", concat(["# Visits\n", visits]).replace("\n", "\r"))
+    expect run_command("build equipment mac --out o") == CommandResult {
+      exit_code: 1,
+      stderr: "mac:1: this line has a line break in it: end each line with LF or CR LF\n",
+    }
+
+    expect read_file("o/factors.csv") == factors
+  })
+}
+
 test "a folder that holds someone's own file isn't replaced" with scenarios {
   name = each("notes.txt", "instruments/notes.txt")
   with_example(() => {
