@@ -34,6 +34,40 @@ test "a line has to be UTF-8" {
   expect mistakes_in(() => _ = split([file])) == "log:2: this line isn't UTF-8"
 }
 
+// All that Unicode ends a line with, and so all that an editor may show as the end of one.
+table LineEnd         | text: Str {
+  lf                  | "\n"
+  cr_lf               | "\r\n"
+  cr                  | "\r"
+  vertical_tab        | "\u{b}"
+  form_feed           | "\u{c}"
+  next_line           | "\u{85}"
+  line_separator      | "\u{2028}"
+  paragraph_separator | "\u{2029}"
+}
+
+test "each line that staff can see is read, or else the log is refused" (
+  rows: List<(Bool, Bool, LineEnd)>,
+) {
+  var text = "", expected = List<List<Text>>()
+  for number, (has_step, has_comment, end) in rows {
+    if has_step {
+      text.add("stop C{number} ")
+      expected.push(["C{number}"])
+    }
+
+    if has_comment { text.add("# Ash") }
+    text.add(end.text)
+  }
+
+  found = split(log(text)) catch _ {
+    expect rows.any(((_, _, end)) => end is not :lf | :cr_lf)
+    return
+  }
+
+  expect found.map(line => line.operands) == expected
+}
+
 test "a time is in UTC unless it has an offset" {
   for (written, meant) in [
     ("2024-02-29", "2024-02-29T00:00:00Z"),
