@@ -24,6 +24,7 @@ SPEC.md is a brief, so these were decided here. The owner may want them otherwis
 - Visits with the same time are replayed in the order of the log, and files in the order given. So to move an instrument within a day, write its removal first, or give times of day.
 - Two calibrations of one path for the same time are a mistake, and so is a cable that closes a loop, leads into a sensor or leads out of a recorder.
 - A chain with several faults is reported by the first along the signal's way.
+- A log is UTF-8, and its lines end with LF or CR LF. Any other line break inside a line, such as a CR by itself, is a mistake, even in a comment.
 - Names of models, instruments, paths, stations and channels have only A-Z, a-z, 0-9, `.`, `-` and `_`, and begin with a letter or a digit.
 - A serial number is unique across all models. Two instruments, stations or models can't have names that differ only in case.
 - A gain or a rate is read as a 64-bit float, which keeps at least 15 digits at any ordinary size. It can't be zero, and a rate can't be negative.

@@ -65,6 +65,10 @@ fn fail_if_any(take mistakes: List<Mistake>) {
 
 fn split_line(place: Place, bytes: [u8]) -> Line? {
   text = bytes.trim().utf8() else fail place.mistake("this line isn't UTF-8")
+  if text.chars.any(c => is_line_break(c)) {
+    fail place.mistake("this line has a line break in it: end each line with LF or CR LF")
+  }
+
   words = shlex.split(text, skip_comments: true)
     else fail place.mistake("a quote isn't closed, or the line ends in a backslash")
   first = try words.first()
@@ -83,6 +87,11 @@ fn split_line(place: Place, bytes: [u8]) -> Line? {
   }
 
   line
+}
+
+// An editor may show what follows one of these as a new line, which a comment would then hide.
+fn is_line_break(c: Char) -> Bool {
+  c is '\r' | '\u{b}' | '\u{c}' | '\u{85}' | '\u{2028}' | '\u{2029}'
 }
 
 fn Keyword.takes(self, key: Str) -> Bool {
