@@ -29,6 +29,23 @@ test "every line that can't be split is reported" {
     """
 }
 
+test "an apostrophe outside double quotes is a mistake, even if there are two" {
+  text = each("station H name=Halema'uma'u", "station P name=Pu'u latitude=19.4 # Ana's fix")
+  expect mistakes_in(() => _ = split(log(text)))
+    == "log:1: put double quotes around a value that has an apostrophe"
+}
+
+test "a double quote in the middle of a value is a mistake" {
+  text = each(`station V name="The "new" vault"`, `station V name=The"new"vault`)
+  expect mistakes_in(() => _ = split(log(text)))
+    == `log:1: double quotes go around a whole value, and one inside it is written \"`
+}
+
+test "a backslash is kept" {
+  expect split(log(`visit note="\\nas\field photos"`))[0].settings["note"] == `\\nas\field photos`
+  expect split(log(`visit note=D:\photos\`))[0].settings["note"] == `D:\photos\`
+}
+
 test "a line has to be UTF-8" {
   file = LogFile { name: "log", contents: ['\n', 0xff] }
   expect mistakes_in(() => _ = split([file])) == "log:2: this line isn't UTF-8"
