@@ -46,6 +46,45 @@ test "a backslash is kept" {
   expect split(log(`visit note=D:\photos\`))[0].settings["note"] == `D:\photos\`
 }
 
+table Piece  | text: Str {
+  letter     | "n"
+  okina      | "ʻ"
+  space      | " "
+  apostrophe | "'"
+  quote      | `"`
+  backslash  | `\`
+  hash       | "#"
+  equals     | "="
+  dollar     | "$"
+}
+
+// Returns none if the line is refused.
+fn settings_with_name(written: Str, comment: Str) -> Map<Text, Text>? {
+  found = split(log("station A name={written} latitude=1 {comment}")) catch _ { return none }
+  expect found.size == 1 and found[0].operands == ["A"]
+  found[0].settings
+}
+
+test "a value in double quotes is read as it's written" (pieces: List<Piece>) {
+  name = pieces.map(piece => piece.text).join("")
+  found = settings_with_name(`"` + name.replace(`"`, `\"`) + `"`, each("", "# Ana's"))
+  if name.ends_with(`\`) {
+    expect found is none
+  } else {
+    expect found == Map.of_pairs([("name", name), ("latitude", "1")])
+  }
+}
+
+test "a value without them is read as it's written, or else refused" (pieces: List<Piece>) {
+  name = "n" + pieces.filter(piece => piece is not :space).map(piece => piece.text).join("")
+  found = settings_with_name(name, each("", "# Ana's", `# 6"`))
+  if pieces.has(:apostrophe) or pieces.has(:quote) {
+    expect found is none
+  } else {
+    expect found == Map.of_pairs([("name", name), ("latitude", "1")])
+  }
+}
+
 test "a line has to be UTF-8" {
   file = LogFile { name: "log", contents: ['\n', 0xff] }
   expect mistakes_in(() => _ = split([file])) == "log:2: this line isn't UTF-8"
