@@ -25,6 +25,7 @@ SPEC.md is a brief, so these were decided here. The owner may want them otherwis
 - Two calibrations of one path for the same time are a mistake, and so is a cable that closes a loop, leads into a sensor or leads out of a recorder.
 - A chain with several faults is reported by the first along the signal's way.
 - A log is UTF-8, and its lines end with LF or CR LF. Any other line break inside a line, such as a CR by itself, is a mistake, even in a comment.
+- An apostrophe outside double quotes is a mistake, and so are quotes around part of a value. A backslash is an ordinary character except in `\"`, so a value in quotes can't end with one.
 - Names of models, instruments, paths, stations and channels have only A-Z, a-z, 0-9, `.`, `-` and `_`, and begin with a letter or a digit.
 - A serial number is unique across all models. Two instruments, stations or models can't have names that differ only in case.
 - A gain or a rate is read as a 64-bit float, which keeps at least 15 digits at any ordinary size. It can't be zero, and a rate can't be negative.

@@ -1,5 +1,5 @@
 // Splits a log into lines such as `record HHZ Q1:1 rate=100`, and reads the values in them.
-import shlex
+import scan { Scanner }
 import time
 import ./numbers { Number }
 
@@ -29,6 +29,8 @@ pub table Keyword | usage: Str {
 pub data Line { place: Place, keyword: Keyword, operands: List<Text>, settings: Map<Text, Text> }
 
 const name_characters = ascii_set_where(c => c.is_letter() or c.is_digit() or c is '.' | '-' | '_')
+const blanks = ascii_set(" \t")
+const blanks_and_quotes = ascii_set(" \t\"'")
 
 // Leaves out blank lines and comments.
 pub fn split(files: [LogFile]) -> List<Line> {
@@ -69,8 +71,7 @@ fn split_line(place: Place, bytes: [u8]) -> Line? {
     fail place.mistake("this line has a line break in it: end each line with LF or CR LF")
   }
 
-  words = shlex.split(text, skip_comments: true)
-    else fail place.mistake("a quote isn't closed, or the line ends in a backslash")
+  words = split_words(place, text)
   first = try words.first()
   keyword = Keyword.from_name(first) else fail place.mistake("a line can't begin with {first}")
 
@@ -87,6 +88,46 @@ fn split_line(place: Place, bytes: [u8]) -> Line? {
   }
 
   line
+}
+
+// A shell's rules won't do here, since they drop apostrophes and backslashes from what staff wrote.
+fn split_words(place: Place, text: Str) -> List<Text> {
+  var scanner = scan.new(text), words = List<Text>()
+  while scanner.peek_byte() is some(next) and next != '#' {
+    words.push(read_word(place, edit scanner))
+    scanner.skip_while(blanks)
+  }
+
+  words
+}
+
+fn read_word(place: Place, edit scanner: Scanner) -> Text {
+  var word: Text = scanner.eat_until_one_of(blanks_and_quotes)
+  if scanner.eat("'") {
+    fail place.mistake("put double quotes around a value that has an apostrophe")
+  }
+
+  is_before_value = word.is_empty() or word.find('=') == word.size - 1
+  if is_before_value and scanner.eat(`"`) { word.add(read_quoted(place, edit scanner)) }
+  if scanner.peek_byte() is some(next) and not blanks.has(next) {
+    fail place.mistake(`double quotes go around a whole value, and one inside it is written \"`)
+  }
+
+  word
+}
+
+// Reads what follows an opening quote, up to and including the closing one.
+fn read_quoted(place: Place, edit scanner: Scanner) -> Text {
+  var value = ""
+  loop {
+    piece = scanner.eat_until('"')
+    if not scanner.eat(`"`) {
+      fail place.mistake("a quote isn't closed, or the closing one follows a backslash")
+    }
+
+    before_escape = piece.strip_suffix(`\`) else return value + piece
+    value.add("{before_escape}\"")
+  }
 }
 
 // An editor may show what follows one of these as a new line, which a comment would then hide.

@@ -23,7 +23,7 @@ test "every line that can't be split is reported" {
     """
   expect mistakes_in(() => _ = split(log(text))) == """
     log:1: a line can't begin with instal
-    log:2: a quote isn't closed, or the line ends in a backslash
+    log:2: a quote isn't closed, or the closing one follows a backslash
     log:3: rate= is given twice
     log:4: unexpected ate=, expected: record CHANNEL SERIAL:PATH rate=NUMBER
     """
