@@ -31,6 +31,10 @@ pub fn save(history: History, folder: Path) {
   }
 
   file_trees.save_tree_with(folder, options, tree => {
+    // The swap comes only after this closure succeeds, so the check is of the old folder, and in
+    // time to save it.
+    claim if succeeds { check_is_ours(folder) returned _ }
+
     names = add_files(edit tree, history)
     tree.add_file(manifest_name, add => add("{names.join("\n")}\n"))
 
