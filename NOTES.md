@@ -8,7 +8,10 @@ SPEC.md is a brief, so these were decided here. The owner may want them otherwis
 - **Are V and mV mismatched?** Yes. Units are compared as they're written, and never converted.
 - **Which format do the station files have?** JSON. StationXML would need what the brief doesn't have staff describe, such as orientations and frequency responses.
 - **Can a chain span stations,** as with a radio link to a central recorder? No. A cable joins two instruments at one station.
-- **Should a file that's saved in the output folder during a build always survive?** Rule 6 asks for that, and there's still a gap: one that's saved between the build's last look at the folder and the swap, while the new folder is being synced, is lost. Closing it means moving the old folder aside and removing only what a build wrote, which needs the right to write beside `--out`.
+- **Should a file that's saved in the output folder during a build always survive?** Rule 6 asks for that, and there's still a gap: one that's saved between the build's last look at the folder and the swap, while the new folder is being synced, is lost, and the build still exits with 0. That time was measured at a few milliseconds for the example, and 0.1 to 0.2 s for 30,000 visits. Closing it means moving the old folder aside and removing only what a build wrote. That needs the right to write beside `--out`, which package.stet can only give by letting the program write in far more places.
+- **Is a build's file mine once I've changed it?** No. A build knows its files by name, so notes added to `instruments/L-88.txt` are lost without a word. So is anything saved under such a name, even a log that the build has just read. The alternative is to keep a checksum of each file, and refuse to build until a changed one is moved away.
+- **Do several people share the output folder?** It's taken to be one person's. A build resets the permissions of everything inside, so a private `stations/` becomes readable again. The folder itself keeps its own, less the umask. One that was opened to another group is refused with "access is denied". The alternative is to replace files one by one, and then a kill could leave some old and some new.
+- **Can two stations exchange instruments at the same time?** Not with a `swap` at each, which is refused in either order. Staff have to give times of day, or write the removals as visits of their own, above the installations. The alternative is to replay all of a moment's removals first.
 
 ## Rules that must always hold
 1. A channel's periods never overlap.

@@ -16,7 +16,7 @@ Both commands list the periods that have no conversion factor, and why. `build` 
 
 A sensitivity is in counts per `unit`. Multiply a reading in counts by the conversion factor to get it in that unit. A period includes its start and not its end, and has no end if it's still going on.
 
-`build` replaces the whole folder, along with any edits to its files. It refuses a folder that holds anything that a build didn't write. It looks just before it syncs the new folder and swaps it in, so don't save your own files there while it runs.
+`build` replaces the whole folder, along with any edits to its files or their permissions. It knows its own files by name, and refuses a folder that holds anything else. It looks just before it syncs the new folder and swaps it in, so don't save your own files there while it runs.
 
 The exit code is 1 for a mistake in the log, which is reported with its file and line, 2 for a wrong option or a log that can't be read, and 3 if the folder can't be written. A period with no factor is part of the history, so the code is still 0.
 
@@ -85,12 +85,12 @@ Proved of what goes into the files:
 - The list of periods that's made for `factors.csv` and the summary has every period, under its own station and channel.
 - An entry has a conversion factor if its chain starts at a sensor and its units match at every cable. Otherwise it has none, and names the first fault.
 - Its sensitivity is the exact product of its stages' gains. Its conversion factor is 1 divided by that, rounded to 12 significant digits, with ties to even.
-- An instrument's history ends with it where the replay left it. All through each period that it lists, the instrument was at that period's station. The code that notes an installation is reached only if the instrument is free, and the code that notes a removal only if it's at that station.
-- `check` writes no file. `build` writes files only by saving its folder, from a log that was read with no mistake found. That succeeds only if the folder passed the check for other people's files, after the last new file was written.
+- An instrument's history ends with it where the replay left it. All through each period that it lists, the instrument was at that period's station. An installation is noted only when the instrument is free, and a removal only from the station where it is.
+- `check` writes no file. `build` writes files only by saving its folder, from a log that was read with no mistake found. The old folder is given up only if it passed the check for other people's files, after the last new file was written.
 
 Only tested:
 
-- Reading the log: its words, numbers and times, the order of events with the same time, and the mistakes that are found before the replay, such as a cable into a sensor or a swap for another kind of instrument.
+- Reading the log: its lines, words, numbers and times, the order of events with the same time, and the mistakes that are found before the replay, such as a cable into a sensor or a swap for another kind of instrument.
 - Turning entries into text: printing numbers, times and problems, JSON, making the table's rows from the entries, the order of rows and that none is repeated, the summary, and which text goes in which file.
 - The rest of an instrument's history: its wording, that no event or period is left out, and each period's channel, path and gain.
 - Which files count as someone's own, and that the folder is the old one or the new one after a kill, a power cut, a failing disk or two builds at once.
