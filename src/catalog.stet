@@ -1,6 +1,8 @@
 // The models, instruments and stations that a log describes.
+import ./directions { Dip, Direction }
 import ./equipment { Kind, Link, Model, Serial }
 import ./lines { Line, Mistake, Place }
+import ./measures { Measure }
 
 pub data Station { code: Text, name: Text?, latitude: F64?, longitude: F64?, elevation: F64? }
 
@@ -72,7 +74,36 @@ fn Catalog.add_model(edit self, line: Line, kind: Kind) {
     output_unit: if kind is :recorder { equipment.counts } else { line.required("output") },
     gain: line.number("gain"),
     paths,
+    axes: axes(line, paths),
+    frequency: frequency(line),
   }
+}
+
+fn axes(line: Line, paths: [Text]) -> Map<Text, Direction> {
+  written = line.settings.get("axes") else return Map()
+  listed = written.split(',').map(axis => direction(line, axis))
+  if listed.size != paths.size {
+    fail line.mistake("axes= needs one AZIMUTH/DIP for each path: {paths.join(", ")}")
+  }
+
+  var by_path = Map<Text, Direction>()
+  for i, path in paths { by_path[path] = listed[i] }
+  by_path
+}
+
+fn direction(line: Line, axis: Str) -> Direction {
+  [some(azimuth), some(dip)] = axis.split('/').map(angle => Measure.read(angle))
+    else fail line.mistake("\"{axis}\" isn't an AZIMUTH/DIP such as 90/0")
+  Direction {
+    azimuth: line.azimuth(azimuth),
+    dip: Dip.of(dip) else fail line.mistake("a dip has to be from -90 to 90, not {dip}"),
+  }
+}
+
+fn frequency(line: Line) -> Measure {
+  hertz = line.measure("frequency") else Measure.whole(1)
+  if hertz.is_below(measures.zero) { fail line.mistake("a frequency can't be negative") }
+  hertz
 }
 
 fn Catalog.add_instrument(edit self, line: Line) {

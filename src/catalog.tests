@@ -45,7 +45,7 @@ test "every faulty model and station is reported" {
     station H elevation=high
     """)
     == """
-      log:1: output= is missing, expected: sensor MODEL input=UNIT output=UNIT gain=NUMBER [paths=A,B,C]
+      log:1: output= is missing, expected: sensor MODEL input=UNIT output=UNIT gain=NUMBER [paths=A,B,C] [axes=AZIMUTH/DIP,...] [frequency=HZ]
       log:2: input= is empty
       log:3: gain=0 is zero, out of range or not a number
       log:4: a path is listed twice
@@ -54,6 +54,44 @@ test "every faulty model and station is reported" {
       log:7: longitude has to be from -180 to 180
       log:8: elevation=high isn't a number
       """
+}
+
+const two_paths = "sensor TWO input=m/s output=V gain=1 paths=B,A"
+
+fn model_with(settings: Str) -> Model { catalog_of("{two_paths} {settings}").models["TWO"] }
+
+test "a sensor's axes belong to its paths, in order" {
+  found = model_with("axes=359.9/-90,0/90").axes
+  expect found.map((path, axis) => "{path} {axis.azimuth} {axis.dip}") == ["B 359.9 -90", "A 0 90"]
+  expect model_with("").axes.is_empty()
+}
+
+test "a sensor's gain holds at 1 Hz, unless another frequency is given" {
+  (setting, hertz) = each(("", "1"), ("frequency=0", "0"), ("frequency=0.02", "0.02"))
+  expect "{model_with(setting).frequency}" == hertz
+}
+
+test "faulty axes and frequencies are mistakes" {
+  (setting, message) = each(
+    ("axes=0/0", "axes= needs one AZIMUTH/DIP for each path: B, A"),
+    ("axes=0/0,0/0,0/0", "axes= needs one AZIMUTH/DIP for each path: B, A"),
+    ("axes=", `"" isn't an AZIMUTH/DIP such as 90/0`),
+    ("axes=0/0,90", `"90" isn't an AZIMUTH/DIP such as 90/0`),
+    ("axes=0/0,0/0/0", `"0/0/0" isn't an AZIMUTH/DIP such as 90/0`),
+    ("axes=0/0,0/up", `"0/up" isn't an AZIMUTH/DIP such as 90/0`),
+    ("axes=0/0,360/0", "an azimuth has to be from 0 to below 360, not 360"),
+    ("axes=-0.1/90,0/0", "an azimuth has to be from 0 to below 360, not -0.1"),
+    ("axes=0/90.1,0/0", "a dip has to be from -90 to 90, not 90.1"),
+    ("axes=0/-90.1,0/0", "a dip has to be from -90 to 90, not -90.1"),
+    ("frequency=-0.1", "a frequency can't be negative"),
+    ("frequency=", "frequency= isn't a number"),
+  )
+  expect mistakes("{two_paths} {setting}") == "log:1: {message}"
+}
+
+test "only a sensor has axes or a frequency" {
+  model = each("amplifier A input=V output=V gain=1", "recorder R input=V gain=1")
+  expect mistakes("{model} {each("axes=0/0", "frequency=1")}").starts_with("log:1: unexpected ")
 }
 
 test "an instrument needs a model" {

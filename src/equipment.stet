@@ -1,4 +1,6 @@
 // The instruments that signals pass through.
+import ./directions { Direction }
+import ./measures { Measure }
 import ./numbers { Number }
 
 pub type Serial = Text
@@ -16,6 +18,10 @@ pub data Model {
   output_unit: Text,
   gain: Number,
   paths: List<Text>,
+
+  // Only a sensor's description gives these.
+  axes: Map<Text, Direction>,  // where each path points if the sensor faces north, or empty
+  frequency: Measure,          // in hertz, at which the gain holds
 }
 
 // One path of one instrument.

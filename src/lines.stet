@@ -1,6 +1,8 @@
 // Splits a log into lines such as `record HHZ Q1:1 rate=100`, and reads the values in them.
 import scan { Scanner }
 import time
+import ./directions { Azimuth }
+import ./measures { Measure }
 import ./numbers { Number }
 
 pub data LogFile { name: Text, contents: List<u8> }
@@ -10,7 +12,7 @@ pub data Mistakes { list: List<Mistake> }
 
 // A word that may be given is in brackets.
 pub table Keyword | usage: Str {
-  sensor          | "MODEL input=UNIT output=UNIT gain=NUMBER [paths=A,B,C]"
+  sensor          | "MODEL input=UNIT output=UNIT gain=NUMBER [paths=A,B,C] [axes=AZIMUTH/DIP,...] [frequency=HZ]"
   amplifier       | "MODEL input=UNIT output=UNIT gain=NUMBER [paths=A,B,C]"
   recorder        | "MODEL input=UNIT gain=NUMBER [paths=A,B,C]"
   instrument      | "SERIAL model=MODEL"
@@ -156,6 +158,16 @@ pub fn Line.required(self, key: Str) -> Text {
 pub fn Line.number(self, key: Str) -> Number {
   text = @required(key)
   Number.read(text) else fail @mistake("{key}={text} is zero, out of range or not a number")
+}
+
+// Returns none if the setting isn't given.
+pub fn Line.measure(self, key: Str) -> Measure? {
+  text = try @settings.get(key)
+  Measure.read(text) else fail @mistake("{key}={text} isn't a number")
+}
+
+pub fn Line.azimuth(self, degrees: Measure) -> Azimuth {
+  Azimuth.of(degrees) else fail @mistake("an azimuth has to be from 0 to below 360, not {degrees}")
 }
 
 // Names become the names of files, so they have only characters that are safe there.
