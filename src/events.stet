@@ -1,7 +1,9 @@
 // The dated part of a log: calibrations, and the steps of each visit.
 import ./catalog { Catalog }
+import ./directions { Azimuth }
 import ./equipment { Link, Serial }
 import ./lines { Line, Place }
+import ./measures { Measure }
 import ./numbers { Number }
 import ./site { Recording }
 
@@ -9,10 +11,14 @@ pub type Step =
   | install(Serial)
   | remove(Serial)
   | swap(outgoing: Serial, incoming: Serial)
+  | place(Serial, Placing)
   | plug(source: Link, target: Link)
   | unplug(source: Link, target: Link)
   | record(channel: Text, Recording)
   | stop(channel: Text)
+
+// What's left out stays as it was.
+pub data Placing { azimuth: Azimuth?, depth: Measure? }
 
 pub type Action = calibrate(Link, gain: Number) | work(station: Text, Step)
 
@@ -39,7 +45,7 @@ pub fn read(log: [Line], catalog: Catalog) -> List<Event> {
       visit = none
       visit = read_visit(line, catalog)
     }
-    :install | :remove | :swap | :plug | :unplug | :record | :stop => {
+    :install | :remove | :swap | :place | :plug | :unplug | :record | :stop => {
       if file_of_visit != line.place.file {
         fail line.mistake("{line.keyword.name} has to follow a visit, or another of its steps")
       }
@@ -94,6 +100,7 @@ fn read_steps(line: Line, catalog: Catalog) -> List<Step> {
     (:remove, [_, ..]) => words.map(word => Step.remove(catalog.serial(line, word)))
     (:stop, [_, ..]) => words.map(word => Step.stop(word))
     (:swap, [outgoing, incoming]) => [read_swap(line, catalog, outgoing, incoming)]
+    (:place, [serial]) => [read_placing(line, catalog, serial)]
     (:plug, [from, to]) => [:plug(read_output(line, catalog, from), read_input(line, catalog, to))]
     (:unplug, [from, to]) => {
       [:unplug(read_output(line, catalog, from), read_input(line, catalog, to))]
@@ -110,6 +117,21 @@ fn read_swap(line: Line, catalog: Catalog, outgoing: Str, incoming: Str) -> Step
   }
 
   :swap(outgoing, incoming)
+}
+
+fn read_placing(line: Line, catalog: Catalog, word: Str) -> Step {
+  serial = catalog.serial(line, word)
+  model = catalog.model_of(serial)
+  if model.kind is not :sensor { fail line.mistake("{serial} isn't a sensor") }
+
+  azimuth = line.measure("azimuth").map(degrees => line.azimuth(degrees))
+  depth = line.measure("depth")
+  if azimuth is none and depth is none { fail line.misuse("azimuth= or depth= is needed") }
+  if azimuth is not none and model.axes.is_empty() {
+    fail line.mistake("{serial} can't have an azimuth, since its model {model.name} has no axes")
+  }
+
+  :place(serial, Placing { azimuth, depth })
 }
 
 fn read_output(line: Line, catalog: Catalog, word: Str) -> Link {

@@ -84,3 +84,32 @@ test "a path has one calibration at a time" {
     """)
     == "log:3: T1:Z already has a calibration for this time, at log:1"
 }
+
+test "a placing needs one sensor, and an azimuth or a depth that suits it" {
+  usage = "expected: place SERIAL [azimuth=DEGREES] [depth=METERS]"
+  expect mistakes("""
+    visit 2024-01-01 EAST
+      place T1
+      place T1 S1 depth=1
+      place A1 depth=1
+      place R1 depth=1
+      place M1 azimuth=0 depth=1
+      place T1 azimuth=360
+      place T1 azimuth=-1
+      place T1 azimuth=north
+      place T1 azimuth=1 depth=
+      place T1 azimuth=359.999
+      place M1 depth=-2
+    """)
+    == """
+      log:2: azimuth= or depth= is needed, {usage}
+      log:3: wrong number of words, {usage}
+      log:4: A1 isn't a sensor
+      log:5: R1 isn't a sensor
+      log:6: M1 can't have an azimuth, since its model MIC has no axes
+      log:7: an azimuth has to be from 0 to below 360, not 360
+      log:8: an azimuth has to be from 0 to below 360, not -1
+      log:9: azimuth=north isn't a number
+      log:10: depth= isn't a number
+      """
+}

@@ -11,7 +11,7 @@ pub fn mistakes_in(work: fn() fails Mistakes) -> Text {
 // Descriptions for tests to share, to go in a file of their own before the dated lines.
 pub const descriptions = """
   sensor ONE input=m/s output=V gain=100 paths=Z
-  sensor THREE input=m/s output=V gain=200 paths=Z,N,E
+  sensor THREE input=m/s output=V gain=200 paths=Z,N,E axes=0/-90,0/0,90/0 frequency=5
   amplifier AMP input=V output=V gain=10
   recorder REC input=V gain=1000 paths=1,2
   sensor MIC input=Pa output=mV gain=7 paths=Z

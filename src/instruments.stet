@@ -92,6 +92,12 @@ fn add_event(
       found[outgoing].leave(event, station, ", replaced by {incoming}")
       found[incoming].arrive(event, station, ", replacing {outgoing}")
     }
+    :work(station, :place(serial, placing)) => {
+      var what = "placed at {station}"
+      if placing.azimuth is some(azimuth) { what.add(", azimuth {azimuth}") }
+      if placing.depth is some(depth) { what.add(", depth {depth}") }
+      found[serial].add(event, what)
+    }
     :work(_, :plug(_, _) | :unplug(_, _) | :record(_, _) | :stop(_)) => {}
   }
 }

@@ -15,6 +15,11 @@ fn history_of(serial: Serial) -> Text {
       record SHZ R2:2 rate=50
     visit 2024-04-01 WEST
       remove S2
+      install T1
+      place T1 azimuth=12.50 depth=0
+    visit 2024-05-01 WEST note=Rockfall
+      place T1 azimuth=12.5
+      place T1 depth=-2
     """))
   records(found)[serial].text(serial, found.catalog.model_of(serial))
 }
@@ -46,6 +51,15 @@ test "a history shows what an instrument replaced, and its removal" {
   expect written.contains("2024-02-01T00:00:00Z  installed at WEST, replacing S1  Ash\n")
   expect written.contains("2024-04-01T00:00:00Z  removed from WEST\n")
   expect written.contains("Station       not installed\n")
+}
+
+test "a history lists each placing, with the values that were given" {
+  expect history_of("T1").contains("""
+    2024-04-01T00:00:00Z  placed at WEST, azimuth 12.5, depth 0
+    2024-05-01T00:00:00Z  placed at WEST, azimuth 12.5           Rockfall
+    2024-05-01T00:00:00Z  placed at WEST, depth -2               Rockfall
+
+    """)
 }
 
 test "an unused instrument has a history too" {

@@ -22,6 +22,7 @@ pub table Keyword | usage: Str {
   install         | "SERIAL..."
   remove          | "SERIAL..."
   swap            | "OLD_SERIAL NEW_SERIAL"
+  place           | "SERIAL [azimuth=DEGREES] [depth=METERS]"
   plug            | "FROM_SERIAL:PATH TO_SERIAL:PATH"
   unplug          | "FROM_SERIAL:PATH TO_SERIAL:PATH"
   record          | "CHANNEL SERIAL:PATH rate=NUMBER"

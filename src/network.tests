@@ -1,12 +1,17 @@
 import ./helpers { described_log }
 import ./lines
 
-// Returns the stages of EAST's channel HHZ at the end of the log.
-fn stages_after(text: Str) -> Text {
+fn replayed(text: Str) -> (Network, Catalog) {
   log = lines.split(described_log(text))
   described = catalog.read(log)
   var network = Network.new()
   for event in events.read(log, described) { network.apply(event.action, described) }
+  (network, described)
+}
+
+// Returns the stages of EAST's channel HHZ at the end of the log.
+fn stages_after(text: Str) -> Text {
+  (network, described) = replayed(text)
   setup = network.setup("EAST", "HHZ", described) else return "not recorded"
   setup.stages.map(stage => "{stage.link}={stage.gain}").join(" ")
 }
@@ -43,6 +48,24 @@ test "an instrument that was removed or swapped out can go elsewhere" {
 }
 
 test "a visit can't touch another station's instruments" {
-  step = each("remove T1", "swap T1 S1", "install R2\nplug T1:N R2:1")
+  step = each("remove T1", "swap T1 S1", "place T1 depth=1", "install R2\nplug T1:N R2:1")
   expect stages_after("{opening}\nvisit 2024-02-01 WEST\n{step}") fails Refusal.not_here("T1")
+}
+
+test "a sensor stands as it was last placed, or as the one that it replaced did" {
+  (steps, serial, expected) = each(
+    ("", "T1", "12 3"),
+    ("place T1 azimuth=0", "T1", "0 3"),
+    ("place T1 depth=-1.5", "T1", "12 -1.5"),
+    ("swap R1 R2", "T1", "12 3"),
+    ("install S1", "S1", "0 0"),
+    ("swap T1 S1", "S1", "12 3"),
+    ("swap T1 M1\nswap M1 T1", "T1", "12 3"),
+    ("swap T1 S1\ninstall T1", "T1", "0 0"),
+    ("remove T1\ninstall T1", "T1", "0 0"),
+    ("install S1\nremove T1\nswap S1 T1", "T1", "0 0"),
+  )
+  (network, _) = replayed("{opening}\nplace T1 azimuth=12 depth=3\n{steps}")
+  placement = network.sites["EAST"].placement_of(serial)
+  expect "{placement.azimuth} {placement.depth}" == expected
 }

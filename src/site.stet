@@ -2,13 +2,18 @@
 part proofs/site
 
 import ./catalog { Catalog }
+import ./directions { Azimuth }
 import ./equipment { Link, Serial }
-import ./events { Step }
+import ./events { Placing, Step }
+import ./measures { Measure }
 import ./numbers { Number }
 import ./steps { cable_after, exchanged, is_here_after, recording_after }
 
 // The path of a recorder that a channel's samples come from.
 pub data Recording { link: Link, rate: Number }
+
+// How a sensor stands. Its depth is in meters below ground.
+pub data Placement { azimuth: Azimuth = measures.zero, depth: Measure = measures.zero }
 
 pub type Site {
   pub readonly installed: Set<Serial> = Set(),
@@ -17,6 +22,9 @@ pub type Site {
   // several inputs.
   pub readonly cables: Map<Link, Link> = Map(),
   pub readonly channels: Map<Text, Recording> = Map(),
+
+  // An instrument with no entry stands as it was installed.
+  pub readonly placements: Map<Serial, Placement> = Map(),
 
   // An order of the links in which every cable leads forward. See `rank`.
   order: ProofOnly<List<Link>> = proof_only([]),
@@ -27,6 +35,9 @@ pub type Site {
   }
 
   claim every _, recording in @channels { @installed.has(recording.link.serial) }
+
+  // Only what's here has a placement, so an instrument that's installed again starts afresh.
+  claim every serial, _ in @placements { @installed.has(serial) }
 
   // The cables never form a loop.
   claim every target, source in @cables { rank(@order, source) < rank(@order, target) }
@@ -60,6 +71,7 @@ pub fn Site.work(edit self, step: Step, catalog: Catalog) {
     :install(serial) => @install(serial)
     :remove(serial) => @remove(serial)
     :swap(outgoing, incoming) => @swap(outgoing, incoming, catalog.model_of(incoming).paths)
+    :place(serial, placing) => @place(serial, placing)
     :plug(source, target) => @plug(source, target)
     :unplug(source, target) => @unplug(source, target)
     :record(channel, recording) => @record(channel, recording)
@@ -74,10 +86,12 @@ fn Site.remove(edit self, serial: Serial) {
   @check_is_here(serial)
   @cables.retain((target, source) => target.serial != serial and source.serial != serial)
   @channels.retain((_, recording) => recording.link.serial != serial)
+  @placements.swap_remove(serial)
   @installed.swap_remove(serial)
 }
 
-// The incoming instrument, which has these paths, takes over each cable and channel by its path.
+// The incoming instrument, which has these paths, takes over each cable and channel by its path,
+// and stands as the outgoing one did.
 fn Site.swap(edit self, outgoing: Serial, incoming: Serial, paths: [Text]) {
   proved require not @installed.has(incoming)
 
@@ -157,7 +171,9 @@ fn Site.swap(edit self, outgoing: Serial, incoming: Serial, paths: [Text]) {
     swapped.record(channel, Recording { ..recording, link })
   }
 
-  self = swapped
+  var placements = @placements
+  if placements.swap_remove(outgoing) is some(placement) { placements[incoming] = placement }
+  self = Site { ..swapped, placements }
 }
 
 fn successor(link: Link, outgoing: Serial, incoming: Serial, paths: [Text]) -> Link {
@@ -165,6 +181,17 @@ fn successor(link: Link, outgoing: Serial, incoming: Serial, paths: [Text]) -> L
   next = Link { serial: incoming, path: link.path }
   if not paths.has(link.path) { fail Refusal.no_such_path(next) }
   next
+}
+
+fn Site.place(edit self, serial: Serial, placing: Placing) {
+  @check_is_here(serial)
+  edit placement = @placements.get_or_insert(serial, Placement {})
+  if placing.azimuth is some(azimuth) { placement.azimuth = azimuth }
+  if placing.depth is some(depth) { placement.depth = depth }
+}
+
+pub fn Site.placement_of(self, serial: Serial) -> Placement {
+  @placements.get(serial) else Placement {}
 }
 
 fn Site.plug(edit self, source: Link, target: Link) {

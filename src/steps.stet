@@ -3,13 +3,14 @@
 import ./catalog { Catalog }
 import ./equipment { Link, Serial }
 import ./events { Step }
-import ./site { Recording, Site }
+import ./measures
+import ./site { Placement, Recording, Site }
 
 // Whether the step can be taken at this station, if the instrument that it brings is free.
 pub spec fn is_possible(site: Site, step: Step, catalog: Catalog) -> Bool {
   match step {
     :install(_) => true
-    :remove(serial) => site.installed.has(serial)
+    :remove(serial) | :place(serial, _) => site.installed.has(serial)
     :swap(outgoing, incoming) => {
       site.installed.has(outgoing) and site.uses_only(outgoing, catalog.paths(incoming))
     }
@@ -33,6 +34,9 @@ pub spec fn leads_to(before: Site, step: Step, after: Site) -> Bool {
     after.installed.has(serial) == is_here_after(before, step, serial)
   })
     and (every input: Link { after.cables.get(input) == cable_after(before, step, input) })
+    and (every serial: Serial {
+      placement(after, serial) == placement_after(before, step, serial)
+    })
     and every channel: Text {
       after.channels.get(channel) == recording_after(before, step, channel)
     }
@@ -80,6 +84,25 @@ pub spec fn recording_after(site: Site, step: Step, channel: Text) -> Recording?
     else => recording
   }
 }
+
+// How an instrument stands at this site.
+pub spec fn placement(site: Site, serial: Serial) -> Placement {
+  site.placements.get(serial) else as_installed()
+}
+
+pub spec fn placement_after(site: Site, step: Step, serial: Serial) -> Placement {
+  was = placement(site, serial)
+  match step {
+    :install(installed) if installed == serial => as_installed()
+    :place(placed, placing) if placed == serial => {
+      Placement { azimuth: placing.azimuth else was.azimuth, depth: placing.depth else was.depth }
+    }
+    :swap(outgoing, incoming) if incoming == serial => placement(site, outgoing)
+    else => if taken(step) == serial { as_installed() } else { was }
+  }
+}
+
+spec fn as_installed() -> Placement { Placement { azimuth: measures.zero, depth: measures.zero } }
 
 // The same path of the other instrument, if the link belongs to one of the two.
 pub spec fn exchanged(link: Link, one: Serial, other: Serial) -> Link {
