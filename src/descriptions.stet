@@ -5,8 +5,9 @@ import ./catalog { Station }
 import ./chain { Fault, Stage }
 import ./history { History }
 import ./lines { time_text }
+import ./measures
 import ./numbers { LongNumber }
-import ./timeline { Period, Timeline }
+import ./timeline { Period, Setup, Timeline }
 
 data StationEntry {
   station: Text,
@@ -24,6 +25,9 @@ data PeriodEntry {
   start: Text,
   end: Text?,
   sample_rate: RawJson,
+  azimuth: RawJson?,
+  dip: RawJson?,
+  depth: RawJson?,
   unit: Text? = none,
   sensitivity: RawJson? = none,
   conversion_factor: RawJson? = none,
@@ -97,14 +101,18 @@ fn period_entry(period: Period) -> PeriodEntry {
 
   claim result.describes(period)
 
+  Setup { rate, stages, direction, depth } = period.setup
   var entry = PeriodEntry {
     start: time_text(period.start),
     end: period.end.map(end => time_text(end)),
-    sample_rate: json_number(period.setup.rate),
-    stages: period.setup.stages.map(stage => stage_entry(stage)),
+    sample_rate: json_number(rate),
+    azimuth: direction.map(found => json_number(found.azimuth)),
+    dip: direction.map(found => json_number(found.dip)),
+    depth: if depth == measures.zero { none } else { json_number(depth) },
+    stages: stages.map(stage => stage_entry(stage)),
   }
 
-  match chain.response(period.setup.stages) {
+  match chain.response(stages) {
     :converts(conversion) => {
       entry.unit = conversion.unit
       entry.sensitivity = json_number(conversion.sensitivity)
@@ -132,15 +140,25 @@ fn json_number<T: Shown>(number: T) -> RawJson {
   RawJson.read_json("{number}") else panic("numbers print as JSON")
 }
 
-// Whether the entry has this period's own times, rate, stages and figures.
+// Whether the entry has this period's own times, rate, direction, depth, stages and figures.
 spec fn PeriodEntry.describes(self, period: Period) -> Bool {
   stages = period.setup.stages
   @start == time_text(period.start)
     and (if period.end is some(end) { @end == time_text(end) } else { @end is none })
     and @sample_rate == json_number(period.setup.rate)
+    and @has_placement_of(period.setup)
     and @stages.size == stages.size
     and (every i, stage in stages { @stages[i].describes(stage) })
     and if chain.is_sound(stages) { @has_figures_of(stages) } else { @has_problem_of(stages) }
+}
+
+spec fn PeriodEntry.has_placement_of(self, setup: Setup) -> Bool {
+  (if setup.depth == measures.zero { @depth is none } else { @depth == json_number(setup.depth) })
+    and if setup.direction is some(direction) {
+      @azimuth == json_number(direction.azimuth) and @dip == json_number(direction.dip)
+    } else {
+      @azimuth is none and @dip is none
+    }
 }
 
 spec fn PeriodEntry.has_figures_of(self, stages: [Stage]) -> Bool {

@@ -34,6 +34,24 @@ test "a station's file has its channels in order, and each period's stages" {
   expect written == "{json.pretty(expected.join(""))}\n"
 }
 
+test "a period has its azimuth and dip if it has them, and its depth unless that's 0" {
+  (sensor, placing, expected) = each(
+    ("T1:N", "T1 depth=0", `"azimuth":0,"dip":0,`),
+    ("T1:E", "T1 azimuth=350.1 depth=0.3", `"azimuth":80.1,"dip":0,"depth":0.3,`),
+    ("M1", "M1 depth=-1.5", `"depth":-1.5,`),
+  )
+  found = history.read(described_log("""
+    visit 2024-01-01 EAST
+      install T1 M1 R1
+      place {placing}
+      plug {sensor} R1:1
+      record X R1:1 rate=1
+    """))
+  written = station_json(found.catalog.stations["EAST"], found.timelines["EAST"])
+  next = if sensor == "M1" { `"problem"` } else { `"unit"` }
+  expect written.words().list().join("").contains(`"sample_rate":1,` + expected + next)
+}
+
 test "the table has a row for each period, with a factor or a problem" {
   expect factors_csv(sample()) == """
     station,channel,start,end,sample_rate,unit,sensitivity,conversion_factor,problem

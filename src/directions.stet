@@ -12,3 +12,24 @@ pub type Azimuth = Measure where not it.is_below(measures.zero) and it.is_below(
 pub type Dip = Measure where not it.is_below(straight_up) and not straight_down.is_below(it)
 
 pub data Direction { azimuth: Azimuth, dip: Dip }
+
+// Where an axis points if its sensor stands this far clockwise from north.
+pub fn Direction.turned(self, turn: Azimuth) -> Direction {
+  claim result.is_turned_from(self, turn)
+
+  if @dip == straight_up or @dip == straight_down {
+    return Direction { azimuth: measures.zero, dip: @dip }
+  }
+
+  sum = @azimuth.plus(turn)
+  Direction { azimuth: if sum.is_below(full_turn) { sum } else { sum.minus(full_turn) }, dip: @dip }
+}
+
+// It has the axis's dip, and the sum of the two azimuths modulo 360, or 0 if it's vertical.
+pub spec fn Direction.is_turned_from(self, axis: Direction, turn: Azimuth) -> Bool {
+  sum = axis.azimuth.value() + turn.value()
+  @dip == axis.dip
+    and @azimuth.value() == if axis.is_vertical() { 0 } else { sum % (360 * measures.scale()) }
+}
+
+pub spec fn Direction.is_vertical(self) -> Bool { @dip.value().abs() == 90 * measures.scale() }

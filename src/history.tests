@@ -53,8 +53,42 @@ test "what affects a channel's readings begins a period" {
 }
 
 test "a change beyond a missing link doesn't begin a period" {
-  expect periods_after("unplug A1 R1:1\nvisit 2024-02-01 EAST\nswap T1 S1")
+  change = each("swap T1 S1", "place T1 azimuth=5 depth=5")
+  expect periods_after("unplug A1 R1:1\nvisit 2024-02-01 EAST\n{change}")
     == ["EAST HHZ 01-01.. R1:1=1000"]
+}
+
+test "turning a sensor splits all but its vertical channel, and burying it splits them all" {
+  found = read(described_log("""
+    instrument T2 model=THREE
+    {opening}
+      plug T1:E R1:2
+      record HHE R1:2 rate=100
+    visit 2024-02-01 EAST
+      place T1 azimuth=12
+    visit 2024-03-01 EAST
+      place T1 depth=2
+    visit 2024-04-01 EAST
+      place T1 azimuth=40
+      place T1 azimuth=12.0
+    visit 2024-05-01 EAST
+      swap T1 T2
+    visit 2024-06-01 EAST
+      place T2 azimuth=12 depth=2
+    visit 2024-07-01 EAST
+      remove T2
+      install T2
+      plug T2:E R1:2
+    """))
+  periods = found.periods().map(each => {
+    Period { start, setup, .. } = each.period
+    direction = setup.direction.map(it => "{it.azimuth}/{it.dip}") else "none"
+    "{each.channel} {time.date(start).month} {direction} {setup.depth}"
+  })
+
+  expect periods[..5]
+    == ["HHE 1 90/0 0", "HHE 2 102/0 0", "HHE 3 102/0 2", "HHE 5 102/0 2", "HHE 7 90/0 0"]
+  expect periods[5..] == ["HHZ 1 0/-90 0", "HHZ 3 0/-90 2", "HHZ 5 0/-90 2", "HHZ 7 none 0"]
 }
 
 test "a calibration follows its instrument to the next station" {

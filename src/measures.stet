@@ -43,6 +43,9 @@ pub fn Measure.is_below(self, other: Measure) -> Bool {
   @units.compare(other.units) < 0
 }
 
+// How many units make 1.
+pub spec fn scale() -> Int { big.power(10, places) }
+
 // Its exact value, in units.
 pub spec fn Measure.value(self) -> Int { @units.value() }
 

@@ -28,6 +28,7 @@ table Output | text: Str {
   s2         | "S2:Z"
   z          | "T1:Z"
   n          | "T1:N"
+  e          | "T1:E"
   m1         | "M1:Z"
   a1         | "A1:1"
   a2         | "A2:1"
@@ -52,6 +53,7 @@ table Code | text: Str {
 }
 
 table Channel | text: Str {
+  located     | "00.HHE"
   high        | "EHZ"
   low         | "ELZ"
 }
@@ -62,6 +64,31 @@ table Value | number: Int {
   thousand  | 1000
 }
 
+// Angles and depths are in tenths, so that the model can add them as whole numbers.
+table Turn | tenths: Int {
+  north    | 0
+  slight   | 125
+  west     | 2700
+  almost   | 3501
+  full     | 3600
+}
+
+table Depth | tenths: Int {
+  level     | 0
+  buried    | 3
+  raised    | -15
+}
+
+// The azimuth and dip of each path that has them.
+table axis_of(link: Str) -> (Int, Int)? {
+  "T1:Z" => (0, -900)
+  "T1:N" => (0, 0)
+  "T1:E" => (900, 0)
+  else   => none
+}
+
+fn from_tenths(tenths: Int) -> F64 { F64.from_decimal(tenths, -1) }
+
 type Move =
   | next_day
   | calibrate(Output, Value)
@@ -69,6 +96,7 @@ type Move =
   | install(Code, Instrument)
   | remove(Code, Instrument)
   | swap(Code, Instrument, Instrument)
+  | place(Code, Instrument, Turn?, Depth?)
   | plug(Code, Output, Input)
   | unplug(Code, Output, Input)
   | record(Code, Channel, Input, Value)
@@ -78,6 +106,7 @@ data Tap { code: Code, channel: Channel, input: Text, rate: Int }
 
 type World {
   places: List<(Instrument, Code)> = [],
+  stances: Map<Instrument, (Int, Int)> = Map(),  // each one's azimuth and depth
   cables: List<(Text, Text)> = [],
   taps: List<Tap> = [],
   calibrations: List<(Int, Text, Int)> = [],
@@ -101,6 +130,7 @@ fn Move.written(self, day: Int) -> Text {
     :install(code, one) => (code, "install {one.serial}")
     :remove(code, one) => (code, "remove {one.serial}")
     :swap(code, one, other) => (code, "swap {one.serial} {other.serial}")
+    :place(code, one, turn, depth) => (code, "place {one.serial}{settings(turn, depth, " ", "=")}")
     :plug(code, from, to) => (code, "plug {from.text} {to.text}")
     :unplug(code, from, to) => (code, "unplug {from.text} {to.text}")
     :record(code, channel, at, rate) => (code, "record {channel.text} {at.text} rate={rate.number}")
@@ -110,6 +140,12 @@ fn Move.written(self, day: Int) -> Text {
   "visit {date_of(day)} {code.text}\n{step}\n"
 }
 
+fn settings(turn: Turn?, depth: Depth?, before: Str, between: Str) -> Text {
+  [("azimuth", turn?.tenths), ("depth", depth?.tenths)]
+    .filter_map(((name, tenths)) => "{before}{name}{between}{from_tenths(try tenths)}")
+    .join("")
+}
+
 // Makes the move, whether or not it's possible, and says whether it was.
 fn World.make(edit self, move: Move) -> Bool {
   before = copy self
@@ -117,7 +153,10 @@ fn World.make(edit self, move: Move) -> Bool {
     :next_day => @day += 1
     :calibrate(link, gain) => @calibrations.push((@day, link.text, gain.number))
     :calibrate_input(link, gain) => @calibrations.push((@day, link.text, gain.number))
-    :install(code, one) => @places.push((one, code))
+    :install(code, one) => {
+      @places.push((one, code))
+      @stances[one] = (0, 0)
+    }
     :remove(code, one) => {
       if not @places.has((one, code)) { return false }
       @places.retain(place => place != (one, code))
@@ -127,12 +166,20 @@ fn World.make(edit self, move: Move) -> Bool {
     :swap(code, one, other) => {
       if one == other or not @places.has((one, code)) or one.role != other.role { return false }
       @places = @places.filter(place => place.0 != one) + [(other, code)]
+      @stances[other] = @stances[one]
       for edit cable in @cables {
         cable.0 = cable.0.replace(one.serial, other.serial)
         cable.1 = cable.1.replace(one.serial, other.serial)
       }
 
       for edit tap in @taps { tap.input = tap.input.replace(one.serial, other.serial) }
+    }
+    :place(code, one, turn, depth) => {
+      if not @places.has((one, code)) or one.role != "sensor" { return false }
+      if turn is some(given) and (given.tenths >= 3600 or one != :t1) { return false }
+      was = @stances[one]
+      @stances[one] = (turn?.tenths else was.0, depth?.tenths else was.1)
+      return turn is not none or depth is not none
     }
     :plug(code, from, to) => {
       if not @places.has((owner(to.text), code)) { return false }
@@ -179,8 +226,8 @@ fn World.links_to(self, last: Str) -> List<Text> {
   links
 }
 
-// A channel's rate, and each link of its chain with its gain.
-data Readings { rate: Int, chain: List<(Text, Int)> }
+// A channel's rate, each link of its chain with its gain, its azimuth and dip, and its depth.
+data Readings { rate: Int, chain: List<(Text, Int)>, direction: (Int, Int)?, depth: Int }
 data Span { code: Code, channel: Channel, start: Text, end: Text?, readings: Readings }
 
 fn World.readings(self, code: Code, channel: Channel) -> Readings? {
@@ -189,7 +236,13 @@ fn World.readings(self, code: Code, channel: Channel) -> Readings? {
     (link, @calibrations.last_where(each => each.1 == link)?.2 else owner(link).gain)
   })
 
-  Readings { rate: tap.rate, chain }
+  // Only a sensor can have been placed, and only its paths have axes.
+  (turn, depth) = @stances[owner(chain[0].0)]
+  direction = axis_of(chain[0].0).map(((azimuth, dip)) => {
+    (if dip.abs() == 900 { 0 } else { (azimuth + turn) % 3600 }, dip)
+  })
+
+  Readings { rate: tap.rate, chain, direction, depth }
 }
 
 fn time_of(day: Int) -> Text { "{date_of(day)}T00:00:00Z" }
@@ -232,6 +285,9 @@ data PeriodInFile {
   start: Text,
   end: Text?,
   sample_rate: F64,
+  azimuth: F64?,
+  dip: F64?,
+  depth: F64?,
   unit: Text? = none,
   sensitivity: F64? = none,
   conversion_factor: F64? = none,
@@ -266,7 +322,16 @@ fn Span.in_file(self) -> PeriodInFile {
     }
   })
 
-  period = PeriodInFile { start: @start, end: @end, sample_rate: F64(@readings.rate), stages }
+  period = PeriodInFile {
+    start: @start,
+    end: @end,
+    sample_rate: F64(@readings.rate),
+    azimuth: @readings.direction.map(angles => from_tenths(angles.0)),
+    dip: @readings.direction.map(angles => from_tenths(angles.1)),
+    depth: if @readings.depth == 0 { none } else { from_tenths(@readings.depth) },
+    stages,
+  }
+
   if @readings.problem() is some(problem) { return PeriodInFile { ..period, problem } }
 
   var sensitivity = 1
@@ -350,6 +415,8 @@ fn Move.remark(self, subject: Instrument) -> Text? {
       return "removed from {code.text}, replaced by {other.serial}"
     :swap(code, one, other) if other == subject =>
       return "installed at {code.text}, replacing {one.serial}"
+    :place(code, one, turn, depth) if one == subject =>
+      return "placed at {code.text}{settings(turn, depth, ", ", " ")}"
     :calibrate(link, gain) => (link.text, gain)
     :calibrate_input(link, gain) => (link.text, gain)
     else => return none
@@ -408,6 +475,8 @@ const first_moves: List<Move> = [
   :plug(:east, :z, :a1),
   :plug(:east, :a1, :r1),
   :record(:east, :high, :r1, :hundred),
+  :plug(:east, :e, :r1_second),
+  :record(:east, :located, :r1_second, :ten),
   :next_day,
 ]
 
@@ -465,6 +534,9 @@ fn random_move(edit rng: Rng, kind: Int) -> Move {
     11..=15 => :plug(code, from, to)
     16 => :unplug(code, from, to)
     17..=18 => :record(code, channel, to, value)
+    19 => :place(code, one, pick(edit rng, Turn.all), none)
+    20 => :place(code, one, none, pick(edit rng, Depth.all))
+    21 => :place(code, one, pick(edit rng, Turn.all), pick(edit rng, Depth.all))
     else => :stop(code, channel)
   }
 }
@@ -474,8 +546,8 @@ fn random_move(edit rng: Rng, kind: Int) -> Move {
 test "a long, busy log matches the model's too" (seed: u64) {
   var rng = random.new(seed), world = World {}, moves = List<Move>()
   for move in first_moves { _ = world.make(move) }
-  for _ in 0..60 {
-    kind = rng.below(20)
+  for _ in 0..70 {
+    kind = rng.below(23)
     for _ in 0..40 {
       move = random_move(edit rng, kind)
       var next = world

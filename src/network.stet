@@ -3,8 +3,9 @@ import ./catalog { Catalog }
 import ./chain { Stage }
 import ./equipment { Link, Serial }
 import ./events { Action, Step }
+import ./measures
 import ./numbers { Number }
-import ./site { Refusal, Site }
+import ./site { Placement, Refusal, Site }
 import ./steps
 import ./timeline { Setup }
 
@@ -75,13 +76,19 @@ pub fn Network.setup(self, station: Text, channel: Text, catalog: Catalog) -> Se
       == @sites[station].route_to(@sites[station].channels[channel].link)
   }
 
-  // It has the channel's rate, and each stage has its instrument's units and present gain.
+  // It has the channel's rate and its sensor's direction and depth, and each stage has its
+  // instrument's units and present gain.
   claim @has_setup(station, channel, catalog, result)
 
   site = try @sites.get(station)
   recording = try site.channels.get(channel)
   stages = site.route_to(recording.link).map(link => @stage(link, catalog))
-  Setup { rate: recording.rate, stages }
+  if stages[0].kind is not :sensor { return Setup { rate: recording.rate, stages } }
+
+  Link { serial, path } = stages[0].link
+  Placement { azimuth, depth } = site.placement_of(serial)
+  direction = catalog.model_of(serial).axes.get(path).map(axis => axis.turned(azimuth))
+  Setup { rate: recording.rate, stages, direction, depth }
 }
 
 fn Network.stage(self, link: Link, catalog: Catalog) -> Stage {
@@ -111,6 +118,22 @@ pub spec fn Network.has_setup(
     and found.stages.size == route.size
     and every i, stage in found.stages {
       stage.link == route[i] and is_as_described(stage, catalog, @calibrated_gains.get(stage.link))
+    }
+    and stands_as(found, route[0], steps.placement(@site_at(station), route[0].serial), catalog)
+}
+
+// A channel has the depth of the sensor that its chain starts at, and the direction of that path.
+spec fn stands_as(setup: Setup, first: Link, placement: Placement, catalog: Catalog) -> Bool {
+  model = catalog.model(first.serial) else return false
+  if model.kind is not :sensor {
+    return setup.direction is none and setup.depth == measures.zero
+  }
+
+  setup.depth == placement.depth
+    and if model.axes.get(first.path) is some(axis) {
+      setup.direction is some(direction) and direction.is_turned_from(axis, placement.azimuth)
+    } else {
+      setup.direction is none
     }
 }
 

@@ -1,9 +1,16 @@
 // Divides a channel's life into periods with constant properties.
 import ./chain { Stage }
+import ./directions { Direction }
+import ./measures { Measure }
 import ./numbers { Number }
 
 // All that affects a channel's readings. The stages end at the recorder.
-pub data Setup { rate: Number, stages: List<Stage> } where stages.size > 0
+pub data Setup {
+  rate: Number,
+  stages: List<Stage>,
+  direction: Direction? = none,
+  depth: Measure = measures.zero,
+} where stages.size > 0
 
 // A period includes its start and not its end. It has no end if it's still going on.
 pub data Period { start: Moment, end: Moment?, setup: Setup }
