@@ -3,6 +3,7 @@ import csv
 import json { Json, RawJson }
 import ./catalog { Station }
 import ./chain { Fault, Stage }
+import ./equipment { Kind }
 import ./history { History }
 import ./lines { time_text }
 import ./measures
@@ -20,8 +21,9 @@ data StationEntry {
 
 data ChannelEntry { channel: Text, periods: List<PeriodEntry> }
 
-// Both kinds of file are written from these. Numbers are RawJson so that they keep every digit.
-data PeriodEntry {
+// Both kinds of file are written from these, and so is the export. Numbers are RawJson so that they
+// keep every digit.
+pub data PeriodEntry {
   start: Text,
   end: Text?,
   sample_rate: RawJson,
@@ -35,8 +37,8 @@ data PeriodEntry {
   stages: List<StageEntry>,
 }
 
-data StageEntry {
-  kind: Text,
+pub data StageEntry {
+  kind: Kind,
   model: Text,
   serial: Text,
   path: Text,
@@ -93,7 +95,7 @@ pub fn factors_csv(history: History) -> Text {
   writer.take_text()
 }
 
-fn period_entry(period: Period) -> PeriodEntry {
+pub fn period_entry(period: Period) -> PeriodEntry {
   // A period has a factor and a sensitivity if its chain is sound, and otherwise a problem.
   claim (result.conversion_factor is not none) == chain.is_sound(period.setup.stages)
   claim (result.sensitivity is not none) == chain.is_sound(period.setup.stages)
@@ -126,7 +128,7 @@ fn period_entry(period: Period) -> PeriodEntry {
 
 fn stage_entry(stage: Stage) -> StageEntry {
   StageEntry {
-    kind: stage.kind.name,
+    kind: stage.kind,
     model: stage.model,
     serial: stage.link.serial,
     path: stage.link.path,
@@ -141,7 +143,7 @@ fn json_number<T: Shown>(number: T) -> RawJson {
 }
 
 // Whether the entry has this period's own times, rate, direction, depth, stages and figures.
-spec fn PeriodEntry.describes(self, period: Period) -> Bool {
+pub spec fn PeriodEntry.describes(self, period: Period) -> Bool {
   stages = period.setup.stages
   @start == time_text(period.start)
     and (if period.end is some(end) { @end == time_text(end) } else { @end is none })
@@ -179,7 +181,7 @@ spec fn PeriodEntry.has_problem_of(self, stages: [Stage]) -> Bool {
 }
 
 spec fn StageEntry.describes(self, stage: Stage) -> Bool {
-  @kind == stage.kind.name
+  @kind == stage.kind
     and @model == stage.model
     and @serial == stage.link.serial
     and @path == stage.link.path

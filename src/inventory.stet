@@ -1,0 +1,134 @@
+// Works out what the export says of each station and period, or why it can't be made.
+import ./catalog { Catalog, Station }
+import ./descriptions { PeriodEntry }
+import ./history { History }
+import ./measures { Measure }
+import ./timeline { Period, Timeline }
+
+pub data Inventory { created: Moment, stations: List<ExportedStation> }
+
+pub data ExportedStation {
+  code: Text,
+  name: Text,
+  position: Position,
+  start: Moment,
+  end: Moment?,
+  channels: List<ExportedChannel>,
+}
+
+pub data Position { latitude: Measure, longitude: Measure, elevation: Measure }
+pub data ExportedChannel { name: Text, periods: List<ExportedPeriod> }
+
+// The entry is the one that a build's files are written from. The frequency is the sensor's, and
+// only matters if there's a sensitivity.
+pub data ExportedPeriod { entry: PeriodEntry, elevation: Measure, frequency: Measure }
+
+pub data Unexportable { problems: List<Text> }
+
+pub fn of(history: History) -> Inventory {
+  // Each station that has channels is listed once, with all of their periods.
+  claim if succeeds {
+    result.stations.map(station => station.code) == recorded_stations(history)
+      and every station in result.stations {
+        history.timelines.get(station.code) is some(timelines) and station.covers(timelines)
+      }
+  }
+
+  codes = recorded_stations(history)
+  problems =
+    codes.flat_map(code => problems_of(history.catalog.stations[code], history.timelines[code]))
+  if not problems.is_empty() { fail Unexportable { problems } }
+
+  changes = history.periods().map(each => each.period.end else each.period.start)
+  Inventory {
+    created: changes.max() else Moment.epoch(),
+    stations: codes.map(code => exported_station(code, history.timelines[code], history.catalog)),
+  }
+}
+
+fn recorded_stations(history: History) -> List<Text> {
+  claim every code, timelines in history.timelines { result.has(code) == not timelines.is_empty() }
+
+  history.timelines.keys().sorted().filter(code => not history.timelines[code].is_empty())
+}
+
+fn problems_of(station: Station, timelines: Map<Text, Timeline>) -> List<Text> {
+  var problems = List<Text>()
+  if station.latitude is none { problems.push("station {station.code} has no latitude") }
+  if station.longitude is none { problems.push("station {station.code} has no longitude") }
+  if station.elevation is none { problems.push("station {station.code} has no elevation") }
+  for channel in timelines.keys().sorted() {
+    if channel.count(".") > 1 or channel.ends_with(".") {
+      problems.push("channel {channel} at {station.code} isn't named CODE or LOCATION.CODE")
+    }
+  }
+
+  problems
+}
+
+fn exported_station(
+  code: Text,
+  timelines: Map<Text, Timeline>,
+  catalog: Catalog,
+) -> ExportedStation {
+  claim result.code == code and result.covers(timelines)
+
+  station = catalog.stations[code]
+  position = Position {
+    latitude: coordinate(station.latitude),
+    longitude: coordinate(station.longitude),
+    elevation: coordinate(station.elevation),
+  }
+
+  channels = timelines.keys().sorted().map(name => {
+    periods = timelines[name].periods.map(period => exported_period(period, position, catalog))
+    ExportedChannel { name, periods }
+  })
+
+  (start, end) = span(timelines)
+  name = if station.name is some(given) and not given.is_blank() { given } else { code }
+  ExportedStation { code, name, position, start, end, channels }
+}
+
+fn coordinate(given: F64?) -> Measure {
+  number = given else panic("a station with a missing coordinate was refused")
+  Measure.of_float(number) else panic("only finite numbers are read")
+}
+
+// From the earliest start to the latest end, which is none while a period is open.
+fn span(timelines: Map<Text, Timeline>) -> (Moment, Moment?) {
+  var start: Moment? = none, end: Moment? = none, is_open = false
+  for _, timeline in timelines {
+    for period in timeline.periods {
+      start = min(start else period.start, period.start)
+      if period.end is some(time) { end = max(end else time, time) } else { is_open = true }
+    }
+  }
+
+  (start else panic("every channel has a period"), if is_open { none } else { end })
+}
+
+fn exported_period(period: Period, station: Position, catalog: Catalog) -> ExportedPeriod {
+  claim result.describes(period, station)
+
+  ExportedPeriod {
+    entry: descriptions.period_entry(period),
+    elevation: station.elevation.minus(period.setup.depth),
+    frequency: catalog.model_of(period.setup.stages[0].link.serial).frequency,
+  }
+}
+
+// Whether it lists each channel once, and each of a channel's periods once and in order.
+spec fn ExportedStation.covers(self, timelines: Map<Text, Timeline>) -> Bool {
+  @channels.map(channel => channel.name) == timelines.keys().sorted()
+    and every channel in @channels {
+      timelines.get(channel.name) is some(timeline)
+        and channel.periods.size == timeline.periods.size
+        and every i, period in timeline.periods { channel.periods[i].describes(period, @position) }
+    }
+}
+
+spec fn ExportedPeriod.describes(self, period: Period, station: Position) -> Bool {
+  @entry.describes(period)
+    and @elevation.value() == station.elevation.value() - period.setup.depth.value()
+}

@@ -1,0 +1,71 @@
+import time
+import ./helpers { described_log }
+
+fn inventory_of(text: Str) -> Inventory { of(history.read(described_log(text))) }
+
+const rim = "station RIM latitude=-8.25 longitude=1e-5 elevation=2890.1"
+
+fn year_of(moment: Moment?) -> Text { moment.map(it => "{time.date(it).year}") else "open" }
+
+test "a station runs from its earliest start to its latest end, and has none while a period is open" {
+  (later, expected) = each(
+    ("", "1950 to open, created 1952"),
+    ("visit 1953-01-01 RIM\nstop A", "1950 to open, created 1953"),
+    ("visit 1953-01-01 RIM\nstop Z\nvisit 1954-01-01 RIM\nstop A", "1950 to 1954, created 1954"),
+    (
+      "visit 1953-01-01 RIM\nremove R1\nvisit 1960-01-01 RIM\ninstall S1",
+      "1950 to 1953, created 1953",
+    ),
+  )
+  found = inventory_of("""
+    {rim}
+    visit 1949-01-01 RIM
+      install R1
+    visit 1950-01-01 RIM
+      record Z R1:1 rate=1
+    visit 1952-01-01 RIM
+      record A R1:2 rate=1
+    {later}
+    """)
+  [station] = found.stations else panic("one station has periods")
+  expect "{year_of(station.start)} to {year_of(station.end)}, created {year_of(found.created)}"
+    == expected
+}
+
+test "a station or a channel with no period is neither exported nor refused" {
+  expect inventory_of("visit 2024-01-01 EAST\ninstall R1\nrecord A.B.C R1:1 rate=1\nstop A.B.C")
+    == Inventory { created: Moment.epoch(), stations: [] }
+}
+
+test "a station's code names its site, unless it has a name" {
+  (setting, name) = each(("", "RIM"), ("name=", "RIM"), (`name=" "`, "RIM"), ("name=Rim", "Rim"))
+  found = inventory_of("{rim} {setting}\nvisit 2024-01-01 RIM\ninstall R1\nrecord Z R1:1 rate=1")
+  expect found.stations[0].name == name
+}
+
+test "every missing coordinate and unusable channel name is reported, and just once" {
+  expect inventory_of("""
+    station TOP latitude=0 elevation=0
+    visit 2024-01-01 TOP
+      install R2
+      record 00.HHZ R2:1 rate=1
+    visit 2024-01-01 EAST
+      install R1
+      record Z. R1:1 rate=1
+      record VO.00.HHZ R1:1 rate=1
+      record A..B R1:1 rate=1
+    calibration 2024-02-01 R1:1 gain=5
+    visit 2024-03-01 EAST
+      stop Z.
+    """) fails Unexportable {
+    problems: [
+      "station EAST has no latitude",
+      "station EAST has no longitude",
+      "station EAST has no elevation",
+      "channel A..B at EAST isn't named CODE or LOCATION.CODE",
+      "channel VO.00.HHZ at EAST isn't named CODE or LOCATION.CODE",
+      "channel Z. at EAST isn't named CODE or LOCATION.CODE",
+      "station TOP has no longitude",
+    ],
+  }
+}
