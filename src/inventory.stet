@@ -21,7 +21,7 @@ pub data ExportedChannel { name: Text, periods: List<ExportedPeriod> }
 
 // The entry is the one that a build's files are written from. The frequency is the sensor's, and
 // only matters if there's a sensitivity.
-pub data ExportedPeriod { entry: PeriodEntry, elevation: Measure, frequency: Measure }
+pub data ExportedPeriod { entry: PeriodEntry, position: Position, frequency: Measure }
 
 pub data Unexportable { problems: List<Text> }
 
@@ -113,7 +113,7 @@ fn exported_period(period: Period, station: Position, catalog: Catalog) -> Expor
 
   ExportedPeriod {
     entry: descriptions.period_entry(period),
-    elevation: station.elevation.minus(period.setup.depth),
+    position: Position { ..station, elevation: station.elevation.minus(period.setup.depth) },
     frequency: catalog.model_of(period.setup.stages[0].link.serial).frequency,
   }
 }
@@ -130,5 +130,7 @@ spec fn ExportedStation.covers(self, timelines: Map<Text, Timeline>) -> Bool {
 
 spec fn ExportedPeriod.describes(self, period: Period, station: Position) -> Bool {
   @entry.describes(period)
-    and @elevation.value() == station.elevation.value() - period.setup.depth.value()
+    and @position.latitude == station.latitude
+    and @position.longitude == station.longitude
+    and @position.elevation.value() == station.elevation.value() - period.setup.depth.value()
 }

@@ -5,16 +5,19 @@ import io
 import printf
 import system
 import ./history { History }
+import ./inventory { Unexportable }
 import ./lines { LogFile, Mistakes }
 import ./output
 import ./reports
+import ./stationxml { NetworkCode }
 
 // Expands a field log of instrument installations and swaps into dated channel descriptions.
 data Options { command: Command }
 
 type Command =
-  | check(logs: Logs)         // look for mistakes, and for periods with no conversion factor
-  | build(logs: Logs, Build)  // do the same, and write the files
+  | check(logs: Logs)               // look for mistakes, and for periods with no conversion factor
+  | build(logs: Logs, Build)        // do the same, and write the files
+  | stationxml(logs: Logs, Export)  // print the stations and their periods as StationXML
 
 type Logs = List<cli.File> where it.size > 0
 
@@ -22,10 +25,15 @@ data Build {
   out: cli.File,  // the folder to write, in place of an earlier build's
 }
 
+data Export {
+  network: NetworkCode,  // the network's code, of one to eight capital letters or digits
+}
+
 data NotSaved { reason: Text }
 
 Options is cli.Cli { command as "COMMAND" }
 Build is cli.Cli { out as "-o --out FOLDER" }
+Export is cli.Cli { network as "--network CODE" }
 
 // Nothing else is ever written or removed.
 claim never uses files except [files.read, output.save]
@@ -56,7 +64,7 @@ fn run(command: Command) {
     last history.read returned found and identical(saved, found)
   }
 
-  claim if command is :check(_) { output.save never called }
+  claim if command is :check(_) | :stationxml(_, _) { output.save never called }
 
   match command {
     :check(logs) => print_summary(read_history(logs))
@@ -64,6 +72,10 @@ fn run(command: Command) {
       found = read_history(logs)
       save(found, build.out)
       print_summary(found)
+    }
+    :stationxml(logs, export) => {
+      exported = inventory.of(read_history(logs))
+      Console.print(stationxml.document(exported, export.network))
     }
   }
 }
@@ -74,6 +86,10 @@ fn main() -> u8 {
     match failure {
       Mistakes(mistakes) => {
         for mistake in mistakes.list { io.print_error(printf.replace_control_chars("{mistake}")) }
+        return 1
+      }
+      Unexportable(refusal) => {
+        for problem in refusal.problems { io.print_error("stationlog: can't export: {problem}") }
         return 1
       }
       io.Error(e) => return io.report(2, "stationlog: {e}")

@@ -182,3 +182,83 @@ test "a damaged log is read or refused, without a panic" (position: u16, new_byt
 
   expect reports.summary(found).size > 0
 }
+
+const export_files = embed "../test/export/"
+
+fn with_export_files(scene: fn()) {
+  scenarios.run(main, autostart: false, files: export_files, scene)
+}
+
+fn run_on_visits(command: Str, text: Str) -> CommandResult {
+  write_file("visits.txt", text)
+  run_command("{command} equipment.txt visits.txt")
+}
+
+fn recording_at(station: Str, channel: Str) -> Text {
+  "visit 2023-01-01 {station}\ninstall T-1 D-1\nplug T-1:Z D-1:1\nrecord {channel} D-1:1 rate=100"
+}
+
+test "stationxml prints the document" with scenarios {
+  name = each("turned", "faulty", "unrecorded")
+  with_export_files(() => {
+    stdout = read_file("{name}.xml") else panic("each log has its document")
+    expect run_command("stationxml equipment.txt {name}.txt --network VO")
+      == CommandResult { stdout }
+  })
+}
+
+test "check counts the periods that placings begin, and refuses one at another station"
+    with scenarios {
+  with_export_files(() => {
+    expect run_command("check equipment.txt placings.txt") == CommandResult {
+      stdout: "3 stations, 6 instruments, 14 periods, 0 with no conversion factor\n",
+    }
+
+    elsewhere = "visit 2023-01-01 RIM\ninstall T-1\nvisit 2023-02-01 FLNK\nplace T-1 azimuth=10"
+    for command in ["check", "stationxml --network VO"] {
+      expect run_on_visits(command, elsewhere) == CommandResult {
+        exit_code: 1,
+        stderr: "visits.txt:4: T-1 isn't installed at this station (2023-02-01T00:00:00Z)\n",
+      }
+    }
+  })
+}
+
+test "only the export refuses a station with no coordinates, or a channel with two dots"
+    with scenarios {
+  (station, channel, problems) = each(
+    ("CAMP", "HHZ", ["latitude", "longitude", "elevation"].map(it => "station CAMP has no {it}")),
+    ("RIM", "VO.00.HHZ", ["channel VO.00.HHZ at RIM isn't named CODE or LOCATION.CODE"]),
+  )
+  with_export_files(() => {
+    log = recording_at(station, channel)
+    stderr = problems.map(problem => "stationlog: can't export: {problem}\n").join("")
+    expect run_on_visits("stationxml --network VO", log) == CommandResult { exit_code: 1, stderr }
+    expect run_on_visits(each("check", "build --out o"), log).exit_code == 0
+  })
+}
+
+test "a network's code is one to eight capital letters or digits" with scenarios {
+  with_export_files(() => {
+    log = recording_at("RIM", "HHZ")
+    for code in ["7", "ABCXYZ09"] {
+      expect run_on_visits("stationxml --network {code}", log).stdout
+        .contains("<Network code=\"{code}\">")
+    }
+
+    for option in [
+      "",
+      "--network=",
+      "--network vo",
+      "--network ABCXYZ091",
+      "--network V-O",
+      "--network Ö",
+    ] {
+      expect run_on_visits("stationxml {option}", log)
+        is CommandResult { exit_code: 2, stdout: "", .. }
+    }
+
+    expect run_command("stationxml missing --network VO")
+      == CommandResult { exit_code: 2, stderr: "stationlog: \"missing\": no such file or folder\n" }
+  })
+}
