@@ -27,8 +27,8 @@ pub const descriptions = """
   instrument A2 model=AMP
   instrument R1 model=REC
   instrument R2 model=REC
-  station EAST
-  station WEST
+  station EAST latitude=1 longitude=2 elevation=100.1
+  station WEST latitude=1 longitude=2 elevation=100.1
   """
 
 pub fn described_log(text: Str) -> List<LogFile> {

@@ -33,7 +33,8 @@ test "a station runs from its earliest start to its latest end, and has none whi
 }
 
 test "a station or a channel with no period is neither exported nor refused" {
-  expect inventory_of("visit 2024-01-01 EAST\ninstall R1\nrecord A.B.C R1:1 rate=1\nstop A.B.C")
+  visit = "visit 2024-01-01 CAMP\ninstall R1\nrecord A.B.C R1:1 rate=1\nstop A.B.C"
+  expect inventory_of("station CAMP\n{visit}")
     == Inventory { created: Moment.epoch(), stations: [] }
 }
 
@@ -46,25 +47,26 @@ test "a station's code names its site, unless it has a name" {
 test "every missing coordinate and unusable channel name is reported, and just once" {
   expect inventory_of("""
     station TOP latitude=0 elevation=0
+    station CAMP
     visit 2024-01-01 TOP
       install R2
       record 00.HHZ R2:1 rate=1
-    visit 2024-01-01 EAST
+    visit 2024-01-01 CAMP
       install R1
       record Z. R1:1 rate=1
       record VO.00.HHZ R1:1 rate=1
       record A..B R1:1 rate=1
     calibration 2024-02-01 R1:1 gain=5
-    visit 2024-03-01 EAST
+    visit 2024-03-01 CAMP
       stop Z.
     """) fails Unexportable {
     problems: [
-      "station EAST has no latitude",
-      "station EAST has no longitude",
-      "station EAST has no elevation",
-      "channel A..B at EAST isn't named CODE or LOCATION.CODE",
-      "channel VO.00.HHZ at EAST isn't named CODE or LOCATION.CODE",
-      "channel Z. at EAST isn't named CODE or LOCATION.CODE",
+      "station CAMP has no latitude",
+      "station CAMP has no longitude",
+      "station CAMP has no elevation",
+      "channel A..B at CAMP isn't named CODE or LOCATION.CODE",
+      "channel VO.00.HHZ at CAMP isn't named CODE or LOCATION.CODE",
+      "channel Z. at CAMP isn't named CODE or LOCATION.CODE",
       "station TOP has no longitude",
     ],
   }

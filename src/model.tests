@@ -7,7 +7,9 @@ import ./descriptions
 import ./helpers { described_log, mistakes_in }
 import ./history { History }
 import ./instruments
+import ./inventory
 import ./reports
+import ./stationxml
 
 table Instrument | serial: Str | model: Str | role: Str | paths: Str | input: Str | output: Str
     | gain: Int {
@@ -406,6 +408,84 @@ fn compare_summary(found: History, spans: [Span]) {
     == problems + ["{totals}, {problems.size} with no conversion factor"]
 }
 
+fn tag(name: Str, contents: Str) -> Text { "<{name}>{contents}</{name}>" }
+
+fn dates(start: Str, end: Text?) -> Text {
+  "startDate=\"{start}\"{end.map(time => " endDate=\"{time}\"") else ""}"
+}
+
+// Both stations are at the same place.
+fn position(depth: Int) -> Text {
+  "{tag("Latitude", "1")}{tag("Longitude", "2")}{tag("Elevation", "{from_tenths(1001 - depth)}")}"
+}
+
+fn Span.in_export(self) -> Text {
+  period = @in_file()
+  names = if @channel is :located {
+    `code="HHE" locationCode="00"`
+  } else {
+    "code=\"{@channel.text}\" locationCode=\"\""
+  }
+
+  var xml = "<Channel {names} {dates(@start, @end)}>"
+  if period.problem is some(problem) { xml += tag("Comment", tag("Value", problem)) }
+  xml += position(@readings.depth) + tag("Depth", "{from_tenths(@readings.depth)}")
+  if @readings.direction is some((azimuth, dip)) {
+    xml += tag("Azimuth", "{from_tenths(azimuth)}") + tag("Dip", "{from_tenths(dip)}")
+  }
+
+  xml += tag("SampleRate", "{@readings.rate}")
+  for (role, name) in [
+    ("sensor", "Sensor"),
+    ("recorder", "DataLogger"),
+    ("amplifier", "Equipment"),
+  ] {
+    for stage in period.stages.filter(stage => stage.kind == role) {
+      xml += tag(name, tag("Model", stage.model) + tag("SerialNumber", stage.serial))
+    }
+  }
+
+  if period.sensitivity is some(sensitivity) {
+    parts = [
+      tag("Value", "{sensitivity}"),
+      tag("Frequency", if period.stages[0].serial == "T1" { "5" } else { "1" }),
+      tag("InputUnits", tag("Name", period.stages[0].input_unit)),
+      tag("OutputUnits", tag("Name", "count")),
+    ]
+
+    xml += tag("Response", tag("InstrumentSensitivity", parts.join("")))
+  }
+
+  "{xml}</Channel>"
+}
+
+// Leaves out the document's first two lines, and its layout.
+fn compare_export(found: History, spans: [Span]) {
+  stations = spans.chunks_by(span => span.code).map(run => {
+    code = run[0].code.text
+    start = run.map(span => span.start).sorted()[0]
+    end: Text? = if run.any(span => span.end is none) {
+      none
+    } else {
+      run.filter_map(span => span.end).max()
+    }
+
+    heading =
+      "<Station code=\"{code}\" {dates(start, end)}>{position(0)}{tag("Site", tag("Name", code))}"
+    "{heading}{run.map(span => span.in_export()).join("")}</Station>"
+  })
+
+  created = (spans.map(span => span.start) + spans.filter_map(span => span.end)).max()
+  expected = [
+    tag("Source", "stationlog"),
+    tag("Created", created else panic("the first moves make periods")),
+    `<Network code="VO">` + stations.join("") + "</Network></FDSNStationXML>",
+  ]
+
+  written = stationxml.document(inventory.of(found), "VO")
+  expect written.lines()[2..].map(line => line.trim()).join("") == expected.join("")
+}
+
 // What a move adds to this instrument's history.
 fn Move.remark(self, subject: Instrument) -> Text? {
   (link, gain) = match self {
@@ -509,6 +589,7 @@ fn compare(moves: [Move]) {
   compare_station_files(found, spans)
   compare_factors(found, spans)
   compare_summary(found, spans)
+  compare_export(found, spans)
   compare_instruments(found, world, made, spans)
 }
 

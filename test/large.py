@@ -1,6 +1,7 @@
 #!/usr/bin/env python3
-# Builds a log of 300 stations and 30,000 visits, in which sensors move between stations and are
-# calibrated. It checks every row and station file against figures that it works out itself.
+# Builds and exports a log of 300 stations and 30,000 visits, in which sensors move between stations
+# and are placed and calibrated. It checks every row, station file and exported channel against
+# figures that it works out itself.
 import csv
 import datetime
 import decimal
@@ -10,9 +11,12 @@ import random
 import subprocess
 import time
 from decimal import Decimal
+from xml.etree import ElementTree
 
 STATIONS, SPARES, VISITS = 300, 50, 30_000
 PATHS = "ZNE"
+AXES = {"Z": (0, -90), "N": (0, 0), "E": (90, 0)}
+ELEVATION = Decimal("2890.1")
 AMPLIFIER_GAIN, RECORDER_GAIN = Decimal("-10.02"), Decimal("419430.4")
 FACTOR_ROUNDING = decimal.Context(prec=12, rounding=decimal.ROUND_HALF_EVEN)
 
@@ -21,8 +25,9 @@ sensors = [f"S{n}" for n in range(STATIONS + SPARES)]
 installed, spares = sensors[:STATIONS], sensors[STATIONS:]
 gains = {(sensor, path): Decimal(1200) for sensor in sensors for path in PATHS}
 periods = {(n, path): [] for n in range(STATIONS) for path in PATHS}
+azimuths, depths = [0] * STATIONS, [0] * STATIONS
 entries = [
-    "sensor S input=m/s output=V gain=1200 paths=Z,N,E",
+    "sensor S input=m/s output=V gain=1200 paths=Z,N,E axes=0/-90,0/0,90/0",
     f"amplifier A input=V output=V gain={AMPLIFIER_GAIN} paths=Z,N,E",
     f"recorder R input=V gain={RECORDER_GAIN} paths=Z,N,E",
 ] + [f"instrument {sensor} model=S" for sensor in sensors]
@@ -35,11 +40,15 @@ def time_text(hour):
 
 def begin_period(n, path, now):
     sensor = installed[n]
-    periods[n, path].append((now, sensor, gains[sensor, path] * AMPLIFIER_GAIN * RECORDER_GAIN))
+    sensitivity = gains[sensor, path] * AMPLIFIER_GAIN * RECORDER_GAIN
+    azimuth, dip = AXES[path]
+    placement = 0 if path == "Z" else (azimuth + azimuths[n]) % 360, dip, depths[n]
+    periods[n, path].append((now, sensor, sensitivity, placement))
 
 
 for n in range(STATIONS):
-    entries += [f"station V{n}", f"instrument A{n} model=A", f"instrument R{n} model=R"]
+    entries.append(f"station V{n} latitude=-8.3421 longitude=115.5072 elevation={ELEVATION}")
+    entries += [f"instrument A{n} model=A", f"instrument R{n} model=R"]
     visit = [f"visit {time_text(0)} V{n}", f"install S{n} A{n} R{n}"]
     for path in PATHS:
         visit += [f"plug S{n}:{path} A{n}:{path}", f"plug A{n}:{path} R{n}:{path}"]
@@ -49,8 +58,15 @@ for n in range(STATIONS):
 
 for number in range(1, VISITS + 1):
     n, spare, now = random.randrange(STATIONS), random.randrange(SPARES), time_text(2 * number)
-    entries.append(f"visit {now} V{n}\nswap {installed[n]} {spares[spare]}")
+    visit = f"visit {now} V{n}\nswap {installed[n]} {spares[spare]}"
     installed[n], spares[spare] = spares[spare], installed[n]
+    if random.randrange(2):
+        azimuths[n] = Decimal(random.randrange(36_000)) / 100
+        visit += f"\nplace {installed[n]} azimuth={azimuths[n]}"
+    if random.randrange(2):
+        depths[n] = Decimal(random.randrange(-20, 1000)) / 10
+        visit += f"\nplace {installed[n]} depth={depths[n]}"
+    entries.append(visit)
     for path in PATHS:
         begin_period(n, path, now)
 
@@ -70,11 +86,35 @@ started = time.monotonic()
 subprocess.run([os.environ["PROGRAM"], "build", "log", "--out", "history"], check=True)
 print(f"built in {time.monotonic() - started:.1f} s")
 
+started = time.monotonic()
+with open("export.xml", "w") as export:
+    command = [os.environ["PROGRAM"], "stationxml", "log", "--network", "VO"]
+    subprocess.run(command, stdout=export, check=True)
+print(f"exported in {time.monotonic() - started:.1f} s")
+
+
+def exported_figures(channel):
+    tags = "Value", "Azimuth", "Dip", "Depth", "Elevation"
+    numbers = {part.tag.split("}")[1]: part.text for part in channel.iter()}
+    sensitivity, azimuth, dip, depth, elevation = (Decimal(numbers[tag]) for tag in tags)
+    assert elevation == ELEVATION - depth
+    return channel.get("startDate"), channel.get("endDate", ""), sensitivity, (azimuth, dip, depth)
+
+
+exported = {}
+for _, element in ElementTree.iterparse("export.xml"):
+    if element.tag.endswith("}Station"):
+        for channel in element.iterfind("{*}Channel"):
+            key = element.get("code"), channel.get("code")
+            exported.setdefault(key, []).append(exported_figures(channel))
+        element.clear()
+
 rows = {}
 with open("history/factors.csv") as table:
     for row in csv.DictReader(table):
         rows.setdefault((row["station"], row["channel"]), []).append(row)
 assert len(rows) == len(periods)
+assert list(exported) == list(rows)
 
 
 def figures(period):
@@ -87,12 +127,16 @@ for n in range(STATIONS):
         station = json.load(file, parse_float=Decimal)
     described = {channel["channel"]: channel["periods"] for channel in station["channels"]}
     for path in PATHS:
-        starts, serials, sensitivities = zip(*periods[n, path])
+        starts, serials, sensitivities, placements = zip(*periods[n, path])
         factors = [FACTOR_ROUNDING.divide(1, sensitivity) for sensitivity in sensitivities]
-        expected = list(zip(starts, starts[1:] + ("",), sensitivities, factors))
+        ends = starts[1:] + ("",)
+        expected = list(zip(starts, ends, sensitivities, factors))
         channel = f"HH{path}"
         assert [figures(row) for row in rows[f"V{n}", channel]] == expected, (n, channel)
         assert [figures(period) for period in described[channel]] == expected, (n, channel)
         assert tuple(period["stages"][0]["serial"] for period in described[channel]) == serials
+        placed = [(it["azimuth"], it["dip"], it.get("depth", 0)) for it in described[channel]]
+        assert tuple(placed) == placements, (n, channel)
+        assert exported[f"V{n}", channel] == list(zip(starts, ends, sensitivities, placements))
 
 assert len(os.listdir("history/instruments")) == len(sensors) + 2 * STATIONS
