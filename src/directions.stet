@@ -17,6 +17,12 @@ pub data Direction { azimuth: Azimuth, dip: Dip }
 pub fn Direction.turned(self, turn: Azimuth) -> Direction {
   claim result.is_turned_from(self, turn)
 
+  prove measures.zero.value() == 0
+  prove full_turn.value() == 360 * measures.scale()
+  prove straight_up.value() == -90 * measures.scale()
+  prove straight_down.value() == 90 * measures.scale()
+  proof measures.equals_by_value(@dip, straight_up)
+  proof measures.equals_by_value(@dip, straight_down)
   if @dip == straight_up or @dip == straight_down {
     return Direction { azimuth: measures.zero, dip: @dip }
   }
@@ -33,3 +39,23 @@ pub spec fn Direction.is_turned_from(self, axis: Direction, turn: Azimuth) -> Bo
 }
 
 pub spec fn Direction.is_vertical(self) -> Bool { @dip.value().abs() == 90 * measures.scale() }
+
+// Turning a sensor changes the direction of each of its axes, except for a vertical one. So no turn
+// goes unnoticed, and none splits a vertical channel.
+pub proof fn changes_unless_vertical(
+  axis: Direction,
+  one: Azimuth,
+  other: Azimuth,
+  was: Direction,
+  now: Direction,
+) {
+  require was.is_turned_from(axis, one), now.is_turned_from(axis, other)
+
+  claim (was == now) == (one == other or axis.is_vertical())
+
+  prove measures.zero.value() == 0
+  prove full_turn.value() == 360 * measures.scale()
+
+  measures.equals_by_value(one, other)
+  measures.equals_by_value(was.azimuth, now.azimuth)
+}

@@ -30,8 +30,16 @@ pub fn of(history: History) -> Inventory {
   claim if succeeds {
     result.stations.map(station => station.code) == recorded_stations(history)
       and every station in result.stations {
-        history.timelines.get(station.code) is some(timelines) and station.covers(timelines)
+        history.timelines.get(station.code) is some(timelines)
+          and station.covers(timelines)
+          and is_span(station.start, station.end, timelines)
       }
+  }
+
+  // An export is refused exactly if one of those stations can't be exported.
+  claim succeeds == every code, timelines in history.timelines {
+    timelines.is_empty()
+      or history.catalog.stations.get(code) is some(station) and is_exportable(station, timelines)
   }
 
   codes = recorded_stations(history)
@@ -48,16 +56,23 @@ pub fn of(history: History) -> Inventory {
 
 fn recorded_stations(history: History) -> List<Text> {
   claim every code, timelines in history.timelines { result.has(code) == not timelines.is_empty() }
+  claim every code in result { result.count_of(code) == 1 }
 
   history.timelines.keys().sorted().filter(code => not history.timelines[code].is_empty())
 }
 
 fn problems_of(station: Station, timelines: Map<Text, Timeline>) -> List<Text> {
+  claim result.is_empty() == is_exportable(station, timelines)
+
   var problems = List<Text>()
   if station.latitude is none { problems.push("station {station.code} has no latitude") }
   if station.longitude is none { problems.push("station {station.code} has no longitude") }
   if station.elevation is none { problems.push("station {station.code} has no elevation") }
-  for channel in timelines.keys().sorted() {
+  channels = timelines.keys().sorted()
+  for at, channel in channels {
+    invariant problems.is_empty()
+      == (has_position(station) and channels[..at].all(name => is_usable(name)))
+
     if channel.count(".") > 1 or channel.ends_with(".") {
       problems.push("channel {channel} at {station.code} isn't named CODE or LOCATION.CODE")
     }
@@ -72,6 +87,7 @@ fn exported_station(
   catalog: Catalog,
 ) -> ExportedStation {
   claim result.code == code and result.covers(timelines)
+  claim is_span(result.start, result.end, timelines)
 
   station = catalog.stations[code]
   position = Position {
@@ -97,15 +113,26 @@ fn coordinate(given: F64?) -> Measure {
 
 // From the earliest start to the latest end, which is none while a period is open.
 fn span(timelines: Map<Text, Timeline>) -> (Moment, Moment?) {
-  var start: Moment? = none, end: Moment? = none, is_open = false
-  for _, timeline in timelines {
-    for period in timeline.periods {
-      start = min(start else period.start, period.start)
-      if period.end is some(time) { end = max(end else time, time) } else { is_open = true }
+  claim is_span(result.0, result.1, timelines)
+
+  times = timelines.values().flat_map(timeline => timeline.periods.map(it => (it.start, it.end)))
+  prove every _, timeline in timelines {
+    every period in timeline.periods { times.has((period.start, period.end)) }
+  }
+
+  prove every each in times {
+    any _, timeline in timelines {
+      any period in timeline.periods { each == (period.start, period.end) }
     }
   }
 
-  (start else panic("every channel has a period"), if is_open { none } else { end })
+  start = times.map(each => each.0).min() else panic("every channel has a period")
+  prove every each in times { start <= each.0 }
+  if times.any(each => each.1 is none) { return (start, none) }
+  end = times.filter_map(each => each.1).max()
+  prove any each in times { each.1 == end }
+  prove every each in times { each.1 is some(time) and end is some(last) and time <= last }
+  (start, end)
 }
 
 fn exported_period(period: Period, station: Position, catalog: Catalog) -> ExportedPeriod {
@@ -116,6 +143,31 @@ fn exported_period(period: Period, station: Position, catalog: Catalog) -> Expor
     position: Position { ..station, elevation: station.elevation.minus(period.setup.depth) },
     frequency: catalog.model_of(period.setup.stages[0].link.serial).frequency,
   }
+}
+
+spec fn is_exportable(station: Station, timelines: Map<Text, Timeline>) -> Bool {
+  has_position(station) and every channel, _ in timelines { is_usable(channel) }
+}
+
+spec fn has_position(station: Station) -> Bool {
+  station.latitude is not none and station.longitude is not none and station.elevation is not none
+}
+
+spec fn is_usable(channel: Text) -> Bool { channel.count(".") <= 1 and not channel.ends_with(".") }
+
+// Whether every period lies between these times, and some period reaches each of them.
+spec fn is_span(start: Moment, end: Moment?, timelines: Map<Text, Timeline>) -> Bool {
+  (every _, timeline in timelines {
+    every period in timeline.periods {
+      start <= period.start and if end is some(last) { period.end is some(time) and time <= last }
+    }
+  })
+    and (any _, timeline in timelines {
+      any period in timeline.periods { period.start == start }
+    })
+    and any _, timeline in timelines {
+      any period in timeline.periods { period.end == end }
+    }
 }
 
 // Whether it lists each channel once, and each of a channel's periods once and in order.
@@ -129,6 +181,8 @@ spec fn ExportedStation.covers(self, timelines: Map<Text, Timeline>) -> Bool {
 }
 
 spec fn ExportedPeriod.describes(self, period: Period, station: Position) -> Bool {
+  opaque
+
   @entry.describes(period)
     and @position.latitude == station.latitude
     and @position.longitude == station.longitude

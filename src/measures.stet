@@ -11,7 +11,11 @@ pub type Measure { units: big.Integer }
 
 pub const zero = Measure.whole(0)
 
-pub fn Measure.whole(number: Int) -> Measure { Measure.of_digits(number, 0) }
+pub fn Measure.whole(number: Int) -> Measure {
+  claim result.value() == number * scale()
+
+  Measure.of_digits(number, 0)
+}
 
 // Returns the decimal that the float prints as, or none if it isn't finite.
 pub fn Measure.of_float(number: F64) -> Measure? {
@@ -22,6 +26,8 @@ pub fn Measure.of_float(number: F64) -> Measure? {
 pub fn Measure.read(text: Str) -> Measure? { Measure.of_float(try text.to_float()) }
 
 fn Measure.of_digits(digits: Int, exponent: Int) -> Measure {
+  claim result.value() == digits * big.power(10, places + exponent)
+
   Measure { units: big.Integer.from_int(10).pow(places + exponent).mul_int(digits) }
 }
 
@@ -44,10 +50,20 @@ pub fn Measure.is_below(self, other: Measure) -> Bool {
 }
 
 // How many units make 1.
-pub spec fn scale() -> Int { big.power(10, places) }
+pub spec fn scale() -> Int {
+  claim result > 0
+
+  big.power(10, places)
+}
 
 // Its exact value, in units.
 pub spec fn Measure.value(self) -> Int { @units.value() }
+
+pub proof fn equals_by_value(one: Measure, other: Measure) {
+  claim (one == other) == (one.value() == other.value())
+
+  one.units.equals_by_value(other.units)
+}
 
 pub Measure is Shown {
   fn text(self) -> Text {

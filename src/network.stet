@@ -241,6 +241,10 @@ pub proof fn has_one_setup(
   require network.has_setup(station, channel, catalog, other)
 
   claim one == other
+
+  if one?.direction is some(ours) and other?.direction is some(theirs) {
+    measures.equals_by_value(ours.azimuth, theirs.azimuth)
+  }
 }
 
 // An event leaves every channel of every other station as it was.

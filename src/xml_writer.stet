@@ -46,8 +46,15 @@ fn Writer.begin_line(edit self) {
 }
 
 fn escaped(text: Str, is_quoted: Bool = false) -> Text {
+  // Nothing in it can begin or end a tag or a value, and it has only characters that XML allows.
+  claim every code in utf8_chars(result) { is_harmless(code, is_quoted) }
+  claim has_no_bare_ampersand(result)
+
   var output = ""
   for c in text.chars {
+    invariant every code in utf8_chars(output) { is_harmless(code, is_quoted) }
+    invariant has_no_bare_ampersand(output)
+
     match c {
       '&' => output.add("&amp;")
       '<' => output.add("&lt;")
@@ -62,4 +69,22 @@ fn escaped(text: Str, is_quoted: Bool = false) -> Text {
   }
 
   output
+}
+
+// The ranges are those of `Char` in XML 1.0.
+spec fn is_harmless(code: Int, is_quoted: Bool) -> Bool {
+  code is 0x9 | 0xa | 0xd | 0x20..=0xd7ff | 0xe000..=0xfffd | 0x1_0000..=0x10_ffff
+    and code != '<'
+    and code != '>'
+    and not (is_quoted and code == '"')
+}
+
+spec fn has_no_bare_ampersand(text: [u8]) -> Bool {
+  every at, byte in text {
+    byte != '&'
+      or appears_at(text, "&amp;", at)
+      or appears_at(text, "&lt;", at)
+      or appears_at(text, "&gt;", at)
+      or appears_at(text, "&quot;", at)
+  }
 }
