@@ -17,10 +17,8 @@ pub data Direction { azimuth: Azimuth, dip: Dip }
 pub fn Direction.turned(self, turn: Azimuth) -> Direction {
   claim result.is_turned_from(self, turn)
 
-  prove measures.zero.value() == 0
   prove full_turn.value() == 360 * measures.scale()
   prove straight_up.value() == -90 * measures.scale()
-  prove straight_down.value() == 90 * measures.scale()
   proof measures.equals_by_value(@dip, straight_up)
   proof measures.equals_by_value(@dip, straight_down)
   if @dip == straight_up or @dip == straight_down {

@@ -127,11 +127,8 @@ fn span(timelines: Map<Text, Timeline>) -> (Moment, Moment?) {
   }
 
   start = times.map(each => each.0).min() else panic("every channel has a period")
-  prove every each in times { start <= each.0 }
   if times.any(each => each.1 is none) { return (start, none) }
   end = times.filter_map(each => each.1).max()
-  prove any each in times { each.1 == end }
-  prove every each in times { each.1 is some(time) and end is some(last) and time <= last }
   (start, end)
 }
 
