@@ -5,14 +5,15 @@ Expands a field log of instrument installations and swaps into dated channel des
     stet release -o out/stationlog
     out/stationlog check example/equipment.txt example/visits.txt
     out/stationlog build example/equipment.txt example/visits.txt --out tmp/history
+    out/stationlog stationxml example/equipment.txt example/visits.txt --network VO > tmp/VO.xml
 
-Both commands list the periods that have no conversion factor, and why. `build` also writes:
+`check` and `build` list the periods that have no conversion factor, and why. `build` also writes:
 
 | File | What it holds |
 |-|-|
-| `stations/CODE.json` | The station's channels, their periods, and every stage of each period's chain |
+| `stations/CODE.json` | The station's channels, their periods, and every stage of each period's chain. A period has its `azimuth` and `dip` if it has a direction, and its `depth` unless that's 0 |
 | `factors.csv` | A row for each period, with its sensitivity and conversion factor, or else its problem |
-| `instruments/SERIAL.txt` | Where the instrument has been, its calibrations, and the periods that it was part of |
+| `instruments/SERIAL.txt` | Where the instrument has been, its placings and calibrations, and the periods that it was part of |
 
 A sensitivity is in counts per `unit`. Multiply a reading in counts by the conversion factor to get it in that unit. A period includes its start and not its end, and has no end if it's still going on.
 
@@ -20,9 +21,22 @@ A sensitivity is in counts per `unit`. Multiply a reading in counts by the conve
 
 The exit code is 1 for a mistake in the log, which is reported with its file and line, 2 for a wrong option or a log that can't be read, and 3 if the folder can't be written. A period with no factor is part of the history, so the code is still 0.
 
+## The export
+
+`stationxml` prints StationXML 1.2, and writes no file. The network's code is one to eight capital letters or digits.
+
+**An export holds no frequency response.** It has each period's overall sensitivity, at the sensor's `frequency`, and no poles, zeros or filter stages.
+
+- Each period is one Channel, in the order of `factors.csv`. The channel `00.HHZ` has location 00 and code HHZ, and one without a dot has an empty location. Its elevation is the station's less its depth.
+- Amplifiers are listed as Equipment, in the signal's order. A period with no factor has its problem as a Comment, and no Response.
+- A station with no period is left out. The others run from their earliest start to their latest end, and have no end while a period is open. A station with no name has its code as its site's name.
+- Created is the document's latest start or end, or 1970-01-01T00:00:00Z if there's none, so the same log always gives the same document.
+
+An exported station needs a latitude, a longitude and an elevation, and an exported channel's name can't have several dots or end in one. Otherwise `stationxml` names all that's wrong, prints no XML and exits with 1.
+
 ## The log
 
-    sensor    L4C   input=m/s output=V gain=171
+    sensor    L4C   input=m/s output=V gain=171 axes=0/-90 frequency=5
     amplifier PRE30 input=V   output=V gain=30
     recorder  DL24  input=V   gain=400000 paths=1,2,3,4
 
@@ -35,6 +49,7 @@ The exit code is 1 for a mistake in the log, which is reported with its file and
 
     visit 2023-06-02T11:00 FLNK
       install L-88 P-3 D-102
+      place L-88 depth=0.5
       plug L-88 P-3
       plug P-3 D-102:1
       record EHZ D-102:1 rate=100
@@ -48,53 +63,67 @@ A log may be spread over several files, and its descriptions, calibrations and v
 
 - A model's **gain** is in output units per input unit, and is negative if it reverses polarity. A recorder's output is counts.
 - A model's **paths** each carry one signal, as a sensor's components or a recorder's inputs do. Name one as `SERIAL:PATH`, or just `SERIAL` if it's the only one. Without `paths=`, there's one, called 1.
+- A sensor's **axes** are an azimuth/dip in degrees for each path, in order, as in `paths=Z,N,E axes=0/-90,0/0,90/0`. An azimuth is clockwise from north, from 0 to below 360, and a dip is from -90 (up) to 90. Without `axes=`, its paths have no direction.
+- A sensor's **frequency** is the one at which its gain holds, in hertz. It's 0 or more, and 1 if it isn't given.
 - A **calibration** sets the gain of one path of one instrument from then on, wherever it is.
 - A **time** is `2024-03-09`, which means midnight, or `2024-03-09T14:30`, with seconds if you like. It's in UTC unless it has an offset, such as `-10:00`.
 - A station's settings and all notes are optional.
 
 | A visit's step | What it does |
 |-|-|
-| `install SERIAL...` | Brings instruments to the station. They can't still be installed anywhere |
+| `install SERIAL...` | Brings instruments to the station. They can't still be installed anywhere. A sensor starts at azimuth 0 and depth 0 |
 | `remove SERIAL...` | Takes them away, unplugs their cables, and ends the channels that they record |
-| `swap OLD NEW` | Replaces an instrument with another of its kind, which takes over its cables and channels, path by path |
+| `swap OLD NEW` | Replaces an instrument with another of its kind, which takes over its cables and channels, path by path, and a sensor's azimuth and depth |
+| `place SERIAL azimuth=DEGREES depth=METERS` | Says how far clockwise from north a sensor at the station stands, and how far below ground (negative if above). Give either or both, and the other stays as it was. Only a sensor with axes can be given an azimuth |
 | `plug FROM TO`, `unplug FROM TO` | Connects or disconnects an output and an input. An output can feed several inputs, and an input takes one cable |
 | `record CHANNEL SERIAL:PATH rate=N` | Starts a channel on a recorder's path, at N samples a second |
 | `stop CHANNEL...` | Ends channels. To change a channel's rate or path, stop it and record it again in one visit |
 
+A channel has its sensor's depth and its path's dip. Its azimuth is the path's plus the sensor's, modulo 360, but always 0 for a dip of 90 or -90. With no sensor, it has depth 0 and no direction. A change in any of the three begins a period, so turning a sensor doesn't split a vertical channel.
+
 ## What's proved, and what's tested
 
-The proofs begin with the descriptions and events that were read from the log, and end with the entries that the files are written from. They hold for every input on which the program gives an answer.
+The proofs begin with the descriptions and events that were read from the log, and end with the entries that the files and the export are written from. They hold for every input on which the program gives an answer.
 
 Proved of the steps (src/steps.stet says what each one means):
 
-- Events are replayed in order of time, starting with nothing installed. Each is accepted exactly if it's possible, and then changes the instruments, cables, channels or gain that it should, and nothing else.
+- Events are replayed in order of time, starting with nothing installed. Each is accepted exactly if it's possible, and then changes the instruments, cables, channels, azimuth, depth or gain that it should, and nothing else.
 - No instrument is ever installed at two stations, and no cable or channel is attached to an instrument that's elsewhere.
 - Cables never form a loop, so tracing ends. It follows the cables as far back as they go.
 
 Proved of the periods:
 
 - A channel's periods never overlap, and none is empty.
-- At any time, a channel has a period exactly if it's being recorded. That period holds the channel's rate and its whole chain, as the events up to then left them.
-- A period begins exactly when recording starts, or the rate or anything in the chain changes.
+- At any time, a channel has a period exactly if it's being recorded. That period holds the channel's rate, direction, depth and whole chain, as the events up to then left them.
+- A period begins exactly when recording starts, or the rate, the direction, the depth or anything in the chain changes.
+- A channel's azimuth is the exact sum of its path's and its sensor's, modulo 360, or 0 if it's vertical. Any turn changes it, unless it's vertical.
 - Each stage has its model's units. Its gain is that of its path's latest calibration, or else its model's.
 - No instrument is in periods of two stations at once.
 
 Proved of what goes into the files:
 
-- The entries made for a station's file cover each period of each channel. An entry has its period's own times, rate and stages.
+- The entries made for a station's file cover each period of each channel. An entry has its period's own times, rate, direction, depth and stages.
 - The list of periods that's made for `factors.csv` and the summary has every period, under its own station and channel.
 - An entry has a conversion factor if its chain starts at a sensor and its units match at every cable. Otherwise it has none, and names the first fault.
 - Its sensitivity is the exact product of its stages' gains. Its conversion factor is 1 divided by that, rounded to 12 significant digits, with ties to even.
 - An instrument's history ends with it where the replay left it. All through each period that it lists, the instrument was at that period's station. An installation is noted only when the instrument is free, and a removal only from the station where it is.
-- `check` writes no file. `build` writes files only by saving its folder, from a log that was read with no mistake found. The old folder is given up only if it passed the check for other people's files, after the last new file was written.
+- `check` and `stationxml` write no file. `build` writes files only by saving its folder, from a log that was read with no mistake found. The old folder is given up only if it passed the check for other people's files, after the last new file was written.
+
+Proved of what goes into the export:
+
+- Its entries have each period of each channel exactly once. They have the same times, rate, direction, depth and sensitivity as a build's entries, and no sensitivity where there's no factor.
+- A period's elevation is exactly its station's less its depth. A station's entry runs from its earliest start to its latest end, and has no end exactly if a period is open.
+- It's refused exactly if a station with channels lacks a coordinate, or one of those channels has several dots in its name or ends in one.
+- Text that's been escaped has only characters that XML allows, and no `<`, `>` or bare `&`, nor a `"` in an attribute.
 
 Only tested:
 
-- Reading the log: its lines, words, numbers and times, the order of events with the same time, and the mistakes that are found before the replay, such as a cable into a sensor or a swap for another kind of instrument.
+- Reading the log: its lines, words, numbers and times, the order of events with the same time, and the mistakes that are found before the replay, such as a cable into a sensor, a swap for another kind of instrument or the placing of anything but a sensor.
 - Turning entries into text: printing numbers, times and problems, JSON, making the table's rows from the entries, the order of rows and that none is repeated, the summary, and which text goes in which file.
+- Turning the export's entries into XML: that each is printed once, its elements and their order, and that the whole document is well formed and reads back as the log's text. So are Created, a station's name and coordinates, the frequency, and which faults a refusal names.
 - The rest of an instrument's history: its wording, that no event or period is left out, and each period's channel, path and gain.
 - Which files count as someone's own, and that the folder is the old one or the new one after a kill, a power cut, a failing disk or two builds at once.
 
-Besides examples, generated logs are compared with a plain model (src/model.tests), on each refusal's line, the summary and all three kinds of file. The figures from a log of 30,000 visits and as many calibrations are compared with a separate calculation.
+Besides examples, generated logs are compared with a plain model (src/model.tests), on each refusal's line, the summary, all three kinds of file and the export. The figures from a log of 30,000 visits and as many calibrations are compared with a separate calculation. Python's XML parser reads that log's export, and one whose text has every character that a log can hold.
 
-It isn't proved that the program never panics. That every serial and station in an event was described, that a sensitivity isn't zero, and that a number prints as valid JSON are checked at run time.
+It isn't proved that the program never panics. That every serial and station in an event was described, that a sensitivity isn't zero, that an exported station has a period, that a turned azimuth is in range, and that a number prints as valid JSON are checked at run time.
