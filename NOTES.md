@@ -1,13 +1,13 @@
 # Notes
 
 ## Open questions
-The owner has settled the earlier ones. These came up with the export, and were decided here.
+The owner has settled the earlier ones. These came up with `--location`, and were decided here.
 
-- **What does the export do with a character that XML can't hold,** such as a control character in a station's name or a unit? It prints U+FFFD in its place. The alternative is to refuse the export.
-- **Does a sensor without axes keep the azimuth that it takes over in a swap?** Yes. Its own channels have no direction, but the next sensor that's swapped in takes that azimuth over. The alternative is to go back to 0.
+- **What if a station records both `HHZ` and `00.HHZ` at once, and is exported with `--location 00`?** The export is refused, with exit code 1. The ticket would make them one channel with overlapping periods, which breaks rule 1, and software couldn't tell which sensitivity applies. Leaving one out or changing its location would break rule 7 or 9. Another location, or none, still exports that log.
+- **What if it records them one after the other?** Both are exported as 00.HHZ, each with the periods that `build` gives it. So a change of name in the log still begins a period, even if nothing else changes: rule 2 is taken to be about the log's channels. The alternatives are to join those two periods, against rule 7, or to refuse.
 
 ## Rules that must always hold
-1. A channel's periods never overlap.
+1. A channel's periods never overlap. In the export, a channel is a station's location and code.
 2. A new period begins exactly when something that affects the channel's readings changes, including its direction and depth.
 3. No instrument is in two places at once.
 4. A chain with a missing link or mismatched units gets no conversion factor, and every other chain gets one.
@@ -15,6 +15,8 @@ The owner has settled the earlier ones. These came up with the export, and were 
 6. I never get files that are partly from an old log, or from a log with a mistake. Writing them never destroys a file of my own, except that a build replaces whatever has its files' names, and can lose a file that's saved in its folder meanwhile.
 7. The export has every period exactly once, with the times and sensitivity that `build` gives, and no sensitivity where there's no factor.
 8. The export is well-formed XML, whatever text the log has.
+9. In an export made with `--location`, no channel has an empty location, and one that the log gave is never changed.
+10. Without `--location`, the export is exactly as it was before there was such an option.
 
 ## Other rules
 - What affects a channel's readings is its sample rate, its azimuth, dip and depth, and the instruments, paths and gains that lead to its recorder. Equipment beyond a missing link doesn't.
@@ -39,5 +41,7 @@ The owner has settled the earlier ones. These came up with the export, and were 
 - The folder above `--out` has to exist, and `--out` can't be `.` or a link.
 - The output folder is one person's. It keeps its own permissions, less the umask, and one that was opened to another group is refused with "access is denied".
 - An instrument's history lists a placing even if it changes nothing. It doesn't list what a sensor takes over in a swap.
+- A sensor without axes keeps the azimuth that it takes over in a swap, and passes it on to the next.
+- A character that XML can't hold, such as a control character, is exported as U+FFFD.
 - In the export, a station whose name is blank counts as having none, and an amplifier is listed each time that the signal passes through it.
 - What only the export refuses is reported once the log has no mistakes, by station and channel and not by line.
