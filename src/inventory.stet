@@ -5,6 +5,13 @@ import ./history { History }
 import ./measures { Measure }
 import ./timeline { Period, Timeline }
 
+const code_characters = ascii_set_where(c => c is 'A'..='Z' | '0'..='9')
+
+// A network's code or a location, as the command line gives it.
+pub type Code = Text
+  where 1 <= it.size <= 8 and it.bytes.all(c => code_characters.has(c)),
+    "has to be one to eight capital letters or digits"
+
 pub data Inventory { created: Moment, stations: List<ExportedStation> }
 
 pub data ExportedStation {
@@ -17,7 +24,9 @@ pub data ExportedStation {
 }
 
 pub data Position { latitude: Measure, longitude: Measure, elevation: Measure }
-pub data ExportedChannel { name: Text, periods: List<ExportedPeriod> }
+
+// The name is the log's, and the location and code are what it's exported as.
+pub data ExportedChannel { name: Text, location: Text, code: Text, periods: List<ExportedPeriod> }
 
 // The entry is the one that a build's files are written from. The frequency is the sensor's, and
 // only matters if there's a sensitivity.
@@ -25,7 +34,8 @@ pub data ExportedPeriod { entry: PeriodEntry, position: Position, frequency: Mea
 
 pub data Unexportable { problems: List<Text> }
 
-pub fn of(history: History) -> Inventory {
+// The default location is for the channels whose names give none.
+pub fn of(history: History, default_location: Code? = none) -> Inventory {
   // Each station that has channels is listed once, with all of their periods.
   claim if succeeds {
     result.stations.map(station => station.code) == recorded_stations(history)
@@ -50,7 +60,9 @@ pub fn of(history: History) -> Inventory {
   changes = history.periods().map(each => each.period.end else each.period.start)
   Inventory {
     created: changes.max() else Moment.epoch(),
-    stations: codes.map(code => exported_station(code, history.timelines[code], history.catalog)),
+    stations: codes.map(code => {
+      exported_station(code, history.timelines[code], history.catalog, default_location)
+    }),
   }
 }
 
@@ -85,6 +97,7 @@ fn exported_station(
   code: Text,
   timelines: Map<Text, Timeline>,
   catalog: Catalog,
+  default_location: Code?,
 ) -> ExportedStation {
   claim result.code == code and result.covers(timelines)
   claim is_span(result.start, result.end, timelines)
@@ -98,12 +111,18 @@ fn exported_station(
 
   channels = timelines.keys().sorted().map(name => {
     periods = timelines[name].periods.map(period => exported_period(period, position, catalog))
-    ExportedChannel { name, periods }
+    (location, channel_code) = location_and_code(name, default_location)
+    ExportedChannel { name, location, code: channel_code, periods }
   })
 
   (start, end) = span(timelines)
   name = if station.name is some(given) and not given.is_blank() { given } else { code }
   ExportedStation { code, name, position, start, end, channels }
+}
+
+fn location_and_code(name: Text, default_location: Code?) -> (Text, Text) {
+  if name.cut('.') is (location, some(code)) { return (location, code) }
+  (default_location else "", name)
 }
 
 fn coordinate(given: F64?) -> Measure {

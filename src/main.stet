@@ -5,11 +5,11 @@ import io
 import printf
 import system
 import ./history { History }
-import ./inventory { Unexportable }
+import ./inventory { Code, Unexportable }
 import ./lines { LogFile, Mistakes }
 import ./output
 import ./reports
-import ./stationxml { NetworkCode }
+import ./stationxml
 
 // Expands a field log of instrument installations and swaps into dated channel descriptions.
 data Options { command: Command }
@@ -26,14 +26,18 @@ data Build {
 }
 
 data Export {
-  network: NetworkCode,  // the network's code, of one to eight capital letters or digits
+  network: Code,    // the network's code, of one to eight capital letters or digits
+  location: Code?,  // for channels that have no location: one to eight capital letters or digits
 }
 
 data NotSaved { reason: Text }
 
 Options is cli.Cli { command as "COMMAND" }
 Build is cli.Cli { out as "-o --out FOLDER" }
-Export is cli.Cli { network as "--network CODE" }
+
+Export is cli.Cli {
+  network as "--network CODE", location as "--location LOCATION"
+}
 
 // Nothing else is ever written or removed.
 claim never uses files except [files.read, output.save]
@@ -74,7 +78,7 @@ fn run(command: Command) {
       print_summary(found)
     }
     :stationxml(logs, export) => {
-      exported = inventory.of(read_history(logs))
+      exported = inventory.of(read_history(logs), export.location)
       Console.print(stationxml.document(exported, export.network))
     }
   }

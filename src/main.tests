@@ -262,3 +262,58 @@ test "a network's code is one to eight capital letters or digits" with scenarios
       == CommandResult { exit_code: 2, stderr: "stationlog: \"missing\": no such file or folder\n" }
   })
 }
+
+const location_files = embed "../test/location/"
+
+fn with_location_files(scene: fn()) {
+  scenarios.run(main, autostart: false, files: location_files, scene)
+}
+
+test "--location is given to the channels that have none, and to no others" with scenarios {
+  (name, location) = each(("swapped", "00"), ("mixed", "00"), ("single", "SURFACE1"))
+  with_location_files(() => {
+    stdout = read_file("{name}.xml") else panic("each log has its document")
+    command = "stationxml equipment.txt {name}.txt --network VO"
+    expect run_command("{command} --location {location}") == CommandResult { stdout }
+    expect run_command(command)
+      == CommandResult { stdout: stdout.replace("locationCode=\"{location}\"", `locationCode=""`) }
+  })
+}
+
+test "a location is one to eight capital letters or digits, and is kept as written" with scenarios {
+  with_location_files(() => {
+    command = "stationxml equipment.txt single.txt --network VO"
+    for location in ["0", "00", "ABCXYZ09"] {
+      expect run_command("{command} --location {location}").stdout
+        .contains("locationCode=\"{location}\"")
+    }
+
+    for value in [" a0", " ''", "=", " ABCXYZ091", "=--", " 0.0", " '0 '", " Ö"] {
+      refused = run_command("{command} --location{value}")
+      expect refused is CommandResult { exit_code: 2, stdout: "", .. }
+      expect refused.stderr.contains("--location")
+      expect refused.stderr.contains("has to be one to eight capital letters or digits")
+    }
+  })
+}
+
+test "only stationxml takes --location, and its help describes it" with scenarios {
+  with_location_files(() => {
+    expect run_command("stationxml --help").stdout.contains("--location LOCATION")
+    for command in ["check", "build --out o"] {
+      expect run_command("{command} equipment.txt single.txt --location 00")
+        is CommandResult { exit_code: 2, stdout: "", .. }
+    }
+  })
+}
+
+test "what the export refuses, it refuses with --location too" with scenarios {
+  (station, channel) = each(("RIM", "HHZ."), ("RIM", ".HHZ"), ("RIM", "VO.00.HHZ"), ("CAMP", "HHZ"))
+  with_export_files(() => {
+    log = recording_at(station, channel)
+    refused = run_on_visits("stationxml --network VO --location 00", log)
+    expect refused is CommandResult { exit_code: 1, stdout: "", .. }
+    expect refused.stderr.contains(if station == "CAMP" { station } else { channel })
+    expect refused == run_on_visits("stationxml --network VO", log)
+  })
+}

@@ -1,18 +1,12 @@
 // Lays out an inventory as FDSN StationXML 1.2, whose schema sets the order of the elements.
 import ./descriptions { StageEntry }
 import ./equipment { Kind }
-import ./inventory { ExportedPeriod, ExportedStation, Inventory, Position }
+import ./inventory { Code, ExportedChannel, ExportedPeriod, ExportedStation, Inventory, Position }
 import ./lines { time_text }
 import ./measures { Measure }
 import ./xml_writer { Attribute, Writer }
 
-const code_characters = ascii_set_where(c => c is 'A'..='Z' | '0'..='9')
-
-pub type NetworkCode = Text
-  where 1 <= it.size <= 8 and it.bytes.all(c => code_characters.has(c)),
-    "has to be one to eight capital letters or digits"
-
-pub fn document(exported: Inventory, network: NetworkCode) -> Text {
+pub fn document(exported: Inventory, network: Code) -> Text {
   root: List<Attribute> = [("xmlns", "http://www.fdsn.org/xml/station/1"), ("schemaVersion", "1.2")]
   xml_writer.document("FDSNStationXML", root, xml => {
     xml.leaf("Source", "stationlog")
@@ -34,22 +28,16 @@ fn add_station(edit parent: Writer, station: ExportedStation) {
     add_position(edit xml, station.position)
     xml.element("Site", [], site => site.leaf("Name", station.name))
     for channel in station.channels {
-      for period in channel.periods { add_channel(edit xml, channel.name, period) }
+      for period in channel.periods { add_channel(edit xml, channel, period) }
     }
   })
 }
 
-fn add_channel(edit parent: Writer, name: Str, period: ExportedPeriod) {
+fn add_channel(edit parent: Writer, channel: ExportedChannel, period: ExportedPeriod) {
   entry = period.entry
-  (location, code) = if name.cut('.') is (before, some(after)) {
-    (before, after)
-  } else {
-    ("", name)
-  }
-
   attributes: List<Attribute> = [
-    ("code", code),
-    ("locationCode", location),
+    ("code", channel.code),
+    ("locationCode", channel.location),
     ("startDate", entry.start),
     ("endDate", entry.end),
   ]
