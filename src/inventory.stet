@@ -2,6 +2,7 @@
 import ./catalog { Catalog, Station }
 import ./descriptions { PeriodEntry }
 import ./history { History }
+import ./lines { time_text }
 import ./measures { Measure }
 import ./timeline { Period, Timeline }
 
@@ -53,8 +54,11 @@ pub fn of(history: History, default_location: Code? = none) -> Inventory {
   }
 
   codes = recorded_stations(history)
-  problems =
-    codes.flat_map(code => problems_of(history.catalog.stations[code], history.timelines[code]))
+  problems = codes.flat_map(code => {
+    problems_of(history.catalog.stations[code], history.timelines[code])
+      + clashes(code, history.timelines[code], default_location)
+  })
+
   if not problems.is_empty() { fail Unexportable { problems } }
 
   changes = history.periods().map(each => each.period.end else each.period.start)
@@ -91,6 +95,16 @@ fn problems_of(station: Station, timelines: Map<Text, Timeline>) -> List<Text> {
   }
 
   problems
+}
+
+// With 00 as the default, HHZ and 00.HHZ become one channel, whose periods mustn't overlap.
+fn clashes(station: Text, timelines: Map<Text, Timeline>, default_location: Code?) -> List<Text> {
+  location = default_location else return []
+  timelines.keys().sorted().filter(name => not name.has('.')).filter_map(name => {
+    twin = "{location}.{name}"
+    since = time_text(try timelines[name].first_overlap(try timelines.get(twin)))
+    "channels {name} and {twin} at {station} would both be {twin} at {since}"
+  })
 }
 
 fn exported_station(

@@ -71,3 +71,44 @@ test "every missing coordinate and unusable channel name is reported, and just o
     ],
   }
 }
+
+// Records the channel in each year whose mark isn't a space. A new digit is a new rate.
+fn recorded_in(years: Str, channel: Str) -> Text {
+  var text = "", before: u8 = ' '
+  for at, mark in "{years} ".bytes {
+    if mark == before { continue }
+    text.add("visit {2000 + at}-01-01 RIM\n")
+    if before != ' ' { text.add("stop {channel}\n") }
+    if mark != ' ' { text.add("record {channel} R1:1 rate={Char(mark)}\n") }
+    before = mark
+  }
+
+  text
+}
+
+test "two names for one channel are refused exactly if they're recorded at once" (
+  marks: [(Bool?, Bool?); 6],
+) {
+  bare = marks.map(((mark, _)) => mark_text(mark)).join("")
+  located = marks.map(((_, mark)) => mark_text(mark)).join("")
+  found = history.read(described_log("""
+    {rim}
+    visit 1999-01-01 RIM
+      install R1
+    {recorded_in(bare, "Z")}
+    {recorded_in(located, "00.Z")}
+    """))
+  if marks.find_where(((one, other)) => one is not none and other is not none) is some(at) {
+    expect of(found, "00") fails Unexportable {
+      problems: ["channels Z and 00.Z at RIM would both be 00.Z at {2000 + at}-01-01T00:00:00Z"],
+    }
+  } else {
+    channels = of(found, "00").stations.flat_map(station => station.channels)
+    expect channels.all(channel => channel.location == "00" and channel.code == "Z")
+    expect channels.sum(channel => channel.periods.size) == found.periods().size
+  }
+}
+
+fn mark_text(mark: Bool?) -> Text {
+  mark.map(is_fast => if is_fast { "2" } else { "1" }) else " "
+}

@@ -317,3 +317,35 @@ test "what the export refuses, it refuses with --location too" with scenarios {
     expect refused == run_on_visits("stationxml --network VO", log)
   })
 }
+
+test "--location can't make one channel of two that are recorded at once" with scenarios {
+  with_location_files(() => {
+    log = "{recording_at("RIM", "HHZ")}\nvisit 2023-02-01 RIM\nrecord 00.HHZ D-1:2 rate=100"
+    problem = "channels HHZ and 00.HHZ at RIM would both be 00.HHZ at 2023-02-01T00:00:00Z"
+    expect run_on_visits("stationxml --network VO --location 00", log)
+      == CommandResult { exit_code: 1, stderr: "stationlog: can't export: {problem}\n" }
+
+    for option in ["", "--location 0", "--location 10"] {
+      expect run_on_visits("stationxml --network VO {option}", log).exit_code == 0
+    }
+  })
+}
+
+test "two names for one channel are exported if they take turns, or are at two stations"
+    with scenarios {
+  later = each(
+    "visit 2023-02-01 RIM\nstop HHZ\nrecord 00.HHZ D-1:1 rate=100",
+    """
+      visit 2023-02-01 FLNK
+        install D-2
+        record 00.HHZ D-2:1 rate=100
+      """,
+  )
+  with_location_files(() => {
+    log = "{recording_at("RIM", "HHZ")}\n{later}"
+    plain = run_on_visits("stationxml --network VO", log).stdout
+    stdout = plain.replace(`locationCode=""`, `locationCode="00"`)
+    expect stdout.count(`<Channel code="HHZ" locationCode="00"`) == 2
+    expect run_on_visits("stationxml --network VO --location 00", log) == CommandResult { stdout }
+  })
+}

@@ -59,6 +59,22 @@ pub fn Timeline.update(edit self, now: Moment, take setup: Setup?) {
   if take setup is some(next) { @periods.push(Period { start: now, end: none, setup: next }) }
 }
 
+// The earliest time at which both have a period.
+pub fn Timeline.first_overlap(self, other: Timeline) -> Moment? {
+  var i = 0, j = 0
+  while @periods.get(i) is some(ours) and other.periods.get(j) is some(theirs) {
+    if ours.end is some(end) and end <= theirs.start {
+      i += 1
+    } else if theirs.end is some(end) and end <= ours.start {
+      j += 1
+    } else {
+      return max(ours.start, theirs.start)
+    }
+  }
+
+  none
+}
+
 // The setup of the period that includes this time, if there is one.
 pub spec fn Timeline.setup_at(self, time: Moment) -> Setup? {
   opaque
