@@ -56,6 +56,7 @@ table Code | text: Str {
 
 table Channel | text: Str {
   located     | "00.HHE"
+  twin        | "10.EHZ"
   high        | "EHZ"
   low         | "ELZ"
 }
@@ -419,15 +420,27 @@ fn position(depth: Int) -> Text {
   "{tag("Latitude", "1")}{tag("Longitude", "2")}{tag("Elevation", "{from_tenths(1001 - depth)}")}"
 }
 
-fn Span.in_export(self) -> Text {
-  period = @in_file()
-  names = if @channel is :located {
-    `code="HHE" locationCode="00"`
-  } else {
-    "code=\"{@channel.text}\" locationCode=\"\""
+fn Span.names(self, location: Text?) -> Text {
+  match @channel {
+    :located => `code="HHE" locationCode="00"`
+    :twin => `code="EHZ" locationCode="10"`
+    else => "code=\"{@channel.text}\" locationCode=\"{location else ""}\""
   }
+}
 
-  var xml = "<Channel {names} {dates(@start, @end)}>"
+fn Span.includes(self, time: Text) -> Bool { @start <= time < (@end else "never") }
+
+// Whether some exported channel would have two periods at once.
+fn has_overlap(spans: [Span], location: Text?) -> Bool {
+  spans.any(one => {
+    at_once = spans.filter(other => other.code == one.code and other.includes(one.start))
+    at_once.count(other => other.names(location) == one.names(location)) > 1
+  })
+}
+
+fn Span.in_export(self, location: Text?) -> Text {
+  period = @in_file()
+  var xml = "<Channel {@names(location)} {dates(@start, @end)}>"
   if period.problem is some(problem) { xml += tag("Comment", tag("Value", problem)) }
   xml += position(@readings.depth) + tag("Depth", "{from_tenths(@readings.depth)}")
   if @readings.direction is some((azimuth, dip)) {
@@ -460,7 +473,12 @@ fn Span.in_export(self) -> Text {
 }
 
 // Leaves out the document's first two lines, and its layout.
-fn compare_export(found: History, spans: [Span]) {
+fn compare_export(found: History, spans: [Span], location: inventory.Code?) {
+  if has_overlap(spans, location) {
+    expect inventory.of(found, location) fails inventory.Unexportable { .. }
+    return
+  }
+
   stations = spans.chunks_by(span => span.code).map(run => {
     code = run[0].code.text
     start = run.map(span => span.start).sorted()[0]
@@ -472,7 +490,7 @@ fn compare_export(found: History, spans: [Span]) {
 
     heading =
       "<Station code=\"{code}\" {dates(start, end)}>{position(0)}{tag("Site", tag("Name", code))}"
-    "{heading}{run.map(span => span.in_export()).join("")}</Station>"
+    "{heading}{run.map(span => span.in_export(location)).join("")}</Station>"
   })
 
   created = (spans.map(span => span.start) + spans.filter_map(span => span.end)).max()
@@ -482,7 +500,7 @@ fn compare_export(found: History, spans: [Span]) {
     `<Network code="VO">` + stations.join("") + "</Network></FDSNStationXML>",
   ]
 
-  written = stationxml.document(inventory.of(found), "VO")
+  written = stationxml.document(inventory.of(found, location), "VO")
   expect written.lines()[2..].map(line => line.trim()).join("") == expected.join("")
 }
 
@@ -589,7 +607,9 @@ fn compare(moves: [Move]) {
   compare_station_files(found, spans)
   compare_factors(found, spans)
   compare_summary(found, spans)
-  compare_export(found, spans)
+  compare_export(found, spans, none)
+  compare_export(found, spans, "00")
+  compare_export(found, spans, "10")
   compare_instruments(found, world, made, spans)
 }
 

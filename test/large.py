@@ -140,3 +140,32 @@ for n in range(STATIONS):
         assert exported[f"V{n}", channel] == list(zip(starts, ends, sensitivities, placements))
 
 assert len(os.listdir("history/instruments")) == len(sensors) + 2 * STATIONS
+
+
+def export_at_00(*logs):
+    command = [os.environ["PROGRAM"], "stationxml", *logs, "--network", "VO", "--location", "00"]
+    return subprocess.run(command, capture_output=True)
+
+
+# A location changes nothing else in the document.
+located = export_at_00("log")
+assert located.returncode == 0
+with open("export.xml", "rb") as export:
+    assert located.stdout == export.read().replace(b'locationCode=""', b'locationCode="00"')
+
+# Two names for one channel take turns at every visit, and are recorded at once only at the end.
+names = "HHZ", "00.HHZ"
+with open("turns", "w") as log:
+    log.write("recorder R input=V gain=1\ninstrument R1 model=R\n")
+    log.write("station V latitude=0 longitude=0 elevation=0\n")
+    log.write(f"visit {time_text(0)} V\ninstall R1\nrecord HHZ R1 rate=1\n")
+    for hour in range(1, VISITS + 1):
+        log.write(f"visit {time_text(hour)} V\nstop {names[1 - hour % 2]}\n")
+        log.write(f"record {names[hour % 2]} R1 rate=1\n")
+with open("both", "w") as log:
+    log.write(f"visit {time_text(VISITS + 1)} V\nrecord {names[1 - VISITS % 2]} R1 rate=1\n")
+
+assert export_at_00("turns").stdout.count(b'<Channel code="HHZ" locationCode="00"') == VISITS + 1
+refused = export_at_00("turns", "both")
+assert (refused.returncode, refused.stdout) == (1, b"")
+assert refused.stderr.decode().endswith(f"would both be 00.HHZ at {time_text(VISITS + 1)}\n")
