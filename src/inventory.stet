@@ -47,10 +47,37 @@ pub fn of(history: History, default_location: Code? = none) -> Inventory {
       }
   }
 
+  // Each channel has the location that the log gave it, or else the default.
+  claim if succeeds {
+    every station in result.stations {
+      every channel in station.channels {
+        is_exported_as(channel.name, default_location, channel.location, channel.code)
+      }
+    }
+  }
+
+  // With a default, no location is empty. A name in a log can't begin with a dot.
+  claim if succeeds and default_location is not none {
+    every station in result.stations {
+      every channel in station.channels {
+        channel.name.starts_with(".") or not channel.location.is_empty()
+      }
+    }
+  }
+
+  // Nor does it let anyone who looks up a station, a location, a code and a time find two channels.
+  claim if succeeds and default_location is not none {
+    every station in result.stations {
+      history.timelines.get(station.code) is some(timelines) and station.is_unambiguous(timelines)
+    }
+  }
+
   // An export is refused exactly if one of those stations can't be exported.
   claim succeeds == every code, timelines in history.timelines {
     timelines.is_empty()
-      or history.catalog.stations.get(code) is some(station) and is_exportable(station, timelines)
+      or history.catalog.stations.get(code) is some(station)
+        and is_exportable(station, timelines)
+        and has_no_clash(timelines, default_location)
   }
 
   codes = recorded_stations(history)
@@ -99,12 +126,25 @@ fn problems_of(station: Station, timelines: Map<Text, Timeline>) -> List<Text> {
 
 // With 00 as the default, HHZ and 00.HHZ become one channel, whose periods mustn't overlap.
 fn clashes(station: Text, timelines: Map<Text, Timeline>, default_location: Code?) -> List<Text> {
+  claim result.is_empty() == has_no_clash(timelines, default_location)
+
   location = default_location else return []
-  timelines.keys().sorted().filter(name => not name.has('.')).filter_map(name => {
+  var problems = List<Text>()
+  names = timelines.keys().sorted()
+  for at, name in names {
+    invariant problems.is_empty()
+      == names[..at].all(earlier => is_apart_from_twin(timelines, earlier, location))
+
+    if name.has('.') { continue }
     twin = "{location}.{name}"
-    since = time_text(try timelines[name].first_overlap(try timelines.get(twin)))
-    "channels {name} and {twin} at {station} would both be {twin} at {since}"
-  })
+    theirs = timelines.get(twin) else continue
+    time = timelines[name].first_overlap(theirs) else continue
+    problems.push(
+      "channels {name} and {twin} at {station} would both be {twin} at {time_text(time)}"
+    )
+  }
+
+  problems
 }
 
 fn exported_station(
@@ -115,6 +155,23 @@ fn exported_station(
 ) -> ExportedStation {
   claim result.code == code and result.covers(timelines)
   claim is_span(result.start, result.end, timelines)
+  claim every channel in result.channels {
+    is_exported_as(channel.name, default_location, channel.location, channel.code)
+  }
+
+  claim if default_location is not none and has_no_clash(timelines, default_location) {
+    result.is_unambiguous(timelines)
+  } by {
+    prove every one in result.channels {
+      every other in result.channels {
+        if one.name != other.name and one.location == other.location and one.code == other.code {
+          timelines[one.name].is_apart_from(timelines[other.name])
+        }
+      }
+    } by {
+      twins_are_apart(timelines, default_location, one, other)
+    }
+  }
 
   station = catalog.stations[code]
   position = Position {
@@ -135,6 +192,8 @@ fn exported_station(
 }
 
 fn location_and_code(name: Text, default_location: Code?) -> (Text, Text) {
+  claim is_exported_as(name, default_location, result.0, result.1)
+
   if name.cut('.') is (location, some(code)) { return (location, code) }
   (default_location else "", name)
 }
@@ -184,6 +243,55 @@ spec fn has_position(station: Station) -> Bool {
 }
 
 spec fn is_usable(channel: Text) -> Bool { channel.count(".") <= 1 and not channel.ends_with(".") }
+
+spec fn is_exported_as(name: Text, default_location: Code?, location: Text, code: Text) -> Bool {
+  if name.has('.') { return name == "{location}.{code}" and not location.has('.') }
+  code == name and location == (default_location else "")
+}
+
+// Whether no channel is recorded at the same time as one that has the default before its name.
+spec fn has_no_clash(timelines: Map<Text, Timeline>, default_location: Code?) -> Bool {
+  location = default_location else return true
+  every name, _ in timelines { is_apart_from_twin(timelines, name, location) }
+}
+
+spec fn is_apart_from_twin(timelines: Map<Text, Timeline>, name: Text, location: Code) -> Bool {
+  if name.has('.') { return true }
+  ours = timelines.get(name) else return true
+  every twin, theirs in timelines {
+    if twin == "{location}.{name}" { ours.is_apart_from(theirs) }
+  }
+}
+
+// Two names are only exported alike if one of them is the other with the default before it.
+proof fn twins_are_apart(
+  timelines: Map<Text, Timeline>,
+  default_location: Code?,
+  one: ExportedChannel,
+  other: ExportedChannel,
+) {
+  require default_location is not none, has_no_clash(timelines, default_location)
+  require timelines.has(one.name), timelines.has(other.name)
+  require is_exported_as(one.name, default_location, one.location, one.code)
+  require is_exported_as(other.name, default_location, other.location, other.code)
+
+  claim if one.name != other.name and one.location == other.location and one.code == other.code {
+    timelines[one.name].is_apart_from(timelines[other.name])
+  }
+}
+
+// Whether channels that are exported under the same location and code never overlap.
+spec fn ExportedStation.is_unambiguous(self, timelines: Map<Text, Timeline>) -> Bool {
+  every one in @channels {
+    every other in @channels {
+      if one.name != other.name and one.location == other.location and one.code == other.code {
+        timelines.get(one.name) is some(ours)
+          and timelines.get(other.name) is some(theirs)
+          and ours.is_apart_from(theirs)
+      }
+    }
+  }
+}
 
 // Whether every period lies between these times, and some period reaches each of them.
 spec fn is_span(start: Moment, end: Moment?, timelines: Map<Text, Timeline>) -> Bool {

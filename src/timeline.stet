@@ -61,8 +61,17 @@ pub fn Timeline.update(edit self, now: Moment, take setup: Setup?) {
 
 // The earliest time at which both have a period.
 pub fn Timeline.first_overlap(self, other: Timeline) -> Moment? {
+  claim (result is none) == @is_apart_from(other)
+
   var i = 0, j = 0
   while @periods.get(i) is some(ours) and other.periods.get(j) is some(theirs) {
+    invariant 0 <= i <= @periods.size and 0 <= j <= other.periods.size
+    invariant every a, one in @periods {
+      every b, another in other.periods {
+        if a < i or b < j { not one.overlaps(another) }
+      }
+    }
+
     if ours.end is some(end) and end <= theirs.start {
       i += 1
     } else if theirs.end is some(end) and end <= ours.start {
@@ -104,6 +113,17 @@ spec fn Timeline.has(self, time: Moment, setup: Setup) -> Bool {
 
 pub spec fn Period.includes(self, time: Moment) -> Bool {
   @start <= time and if @end is some(end) { time < end }
+}
+
+// Two periods share a time exactly if one of them starts during the other.
+spec fn Period.overlaps(self, other: Period) -> Bool {
+  @includes(other.start) or other.includes(@start)
+}
+
+pub spec fn Timeline.is_apart_from(self, other: Timeline) -> Bool {
+  every ours in @periods {
+    every theirs in other.periods { not ours.overlaps(theirs) }
+  }
 }
 
 // A period starts exactly when there's a setup, and it isn't the one of a microsecond earlier.
