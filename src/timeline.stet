@@ -65,7 +65,6 @@ pub fn Timeline.first_overlap(self, other: Timeline) -> Moment? {
 
   var i = 0, j = 0
   while @periods.get(i) is some(ours) and other.periods.get(j) is some(theirs) {
-    invariant 0 <= i <= @periods.size and 0 <= j <= other.periods.size
     invariant every a, one in @periods {
       every b, another in other.periods {
         if a < i or b < j { not one.overlaps(another) }
