@@ -5,7 +5,7 @@ Expands a field log of instrument installations and swaps into dated channel des
     stet release -o out/stationlog
     out/stationlog check example/equipment.txt example/visits.txt
     out/stationlog build example/equipment.txt example/visits.txt --out tmp/history
-    out/stationlog stationxml example/equipment.txt example/visits.txt --network VO > tmp/VO.xml
+    out/stationlog stationxml example/equipment.txt example/visits.txt --network VO --location 00 > tmp/VO.xml
 
 `check` and `build` list the periods that have no conversion factor, and why. `build` also writes:
 
@@ -25,14 +25,16 @@ The exit code is 1 for a mistake in the log, which is reported with its file and
 
 `stationxml` prints StationXML 1.2, and writes no file. The network's code is one to eight capital letters or digits.
 
+`--location LOCATION` gives a location to every channel whose name has no dot, so with `--location 00`, `HHZ` is exported at location 00 and `10.HHZ` stays at 10. It's one to eight capital letters or digits too, and is kept as written, so `0` and `00` differ. It may be left out. `check` and `build` don't take it, and their files keep the log's names.
+
 **An export holds no frequency response.** It has each period's overall sensitivity, at the sensor's `frequency`, and no poles, zeros or filter stages.
 
-- Each period is one Channel, in the order of `factors.csv`. The channel `00.HHZ` has location 00 and code HHZ, and one without a dot has an empty location. Its elevation is the station's less its depth.
+- Each period is one Channel, in the order of `factors.csv`, which goes by the names in the log. The channel `00.HHZ` has location 00 and code HHZ, and one without a dot has the one from `--location`, or else an empty one. Its elevation is the station's less its depth.
 - Amplifiers are listed as Equipment, in the signal's order. A period with no factor has its problem as a Comment, and no Response.
 - A station with no period is left out. The others run from their earliest start to their latest end, and have no end while a period is open. A station with no name has its code as its site's name.
 - Created is the document's latest start or end, or 1970-01-01T00:00:00Z if there's none, so the same log always gives the same document.
 
-An exported station needs a latitude, a longitude and an elevation, and an exported channel's name can't have several dots or end in one. Otherwise `stationxml` names all that's wrong, prints no XML and exits with 1.
+An exported station needs a latitude, a longitude and an elevation, and an exported channel's name can't have several dots or end in one. With `--location 00`, a station's `HHZ` and `00.HHZ` become one channel, so they can't be recorded at the same time, though they may take turns. Otherwise `stationxml` names all that's wrong, prints no XML and exits with 1.
 
 ## The log
 
@@ -113,17 +115,19 @@ Proved of what goes into the export:
 
 - Its entries have each period of each channel exactly once. They have the same times, rate, direction, depth and sensitivity as a build's entries, and no sensitivity where there's no factor.
 - A period's elevation is exactly its station's less its depth. A station's entry runs from its earliest start to its latest end, and has no end exactly if a period is open.
-- It's refused exactly if a station with channels lacks a coordinate, or one of those channels has several dots in its name or ends in one.
+- A channel whose name has a dot has the location and code that its name gives. Any other has its name as its code, and the location from `--location`, or else an empty one. So with `--location` no location is empty, unless a name begins with a dot. That a log with such a name is refused is only tested.
+- With `--location`, two of a station's channels that get the same location and code never have periods that overlap.
+- It's refused exactly if a station with channels lacks a coordinate, one of those channels has several dots in its name or ends in one, or `--location` would make one channel of two that are recorded at once.
 - Text that's been escaped has only characters that XML allows, and no `<`, `>` or bare `&`, nor a `"` in an attribute.
 
 Only tested:
 
 - Reading the log: its lines, words, numbers and times, the order of events with the same time, and the mistakes that are found before the replay, such as a cable into a sensor, a swap for another kind of instrument or the placing of anything but a sensor.
 - Turning entries into text: printing numbers, times and problems, JSON, making the table's rows from the entries, the order of rows and that none is repeated, the summary, and which text goes in which file.
-- Turning the export's entries into XML: that each is printed once, its elements and their order, and that the whole document is well formed and reads back as the log's text. So are Created, a station's name and coordinates, the frequency, and which faults a refusal names.
+- Turning the export's entries into XML: that each is printed once, its elements and their order, and that the whole document is well formed and reads back as the log's text. So are Created, a station's name and coordinates, the frequency, which faults a refusal names, reading `--location`, and that the document is otherwise the same with it and without it.
 - The rest of an instrument's history: its wording, that no event or period is left out, and each period's channel, path and gain.
 - Which files count as someone's own, and that the folder is the old one or the new one after a kill, a power cut, a failing disk or two builds at once.
 
-Besides examples, generated logs are compared with a plain model (src/model.tests), on each refusal's line, the summary, all three kinds of file and the export. The figures from a log of 30,000 visits and as many calibrations are compared with a separate calculation. Python's XML parser reads that log's export, and one whose text has every character that a log can hold.
+Besides examples, generated logs are compared with a plain model (src/model.tests), on each refusal's line, the summary, all three kinds of file and the export, with and without a location. The figures from a log of 30,000 visits and as many calibrations are compared with a separate calculation. Python's XML parser reads that log's export, and one whose text has every character that a log can hold.
 
 It isn't proved that the program never panics. That every serial and station in an event was described, that a sensitivity isn't zero, that an exported station has a period, that a turned azimuth is in range, and that a number prints as valid JSON are checked at run time.
