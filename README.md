@@ -85,48 +85,56 @@ A channel has its sensor's depth and its path's dip. Its azimuth is the path's p
 
 ## What's proved, and what's tested
 
-The proofs begin with the descriptions and events that were read from the log, and end with the entries that the files and the export are written from. They hold for every input on which the program gives an answer.
+The program reads the log, works out the history, and prints it. **The proofs cover the working out. Reading and printing are only tested.** So each rule below is about the figures before they're printed, and assumes that the log was read correctly. It holds whenever the program gives an answer.
 
-Proved of the steps (src/steps.stet says what each one means):
+Proved of visits and calibrations (src/steps.stet says what each step means):
 
-- Events are replayed in order of time, starting with nothing installed. Each is accepted exactly if it's possible, and then changes the instruments, cables, channels, azimuth, depth or gain that it should, and nothing else.
+- They're applied in order of time, starting with nothing installed.
+- A step is accepted exactly if it's possible at that time. A step or a calibration changes the instruments, cables, channels, azimuth, depth or gain that it should, and nothing else.
 - No instrument is ever installed at two stations, and no cable or channel is attached to an instrument that's elsewhere.
-- Cables never form a loop, so tracing ends. It follows the cables as far back as they go.
+- Cables never form a loop. A channel's chain follows them back from its recorder as far as they go.
 
 Proved of the periods:
 
 - A channel's periods never overlap, and none is empty.
-- At any time, a channel has a period exactly if it's being recorded. That period holds the channel's rate, direction, depth and whole chain, as the events up to then left them.
+- At any time, a channel has a period exactly if it's being recorded. That period has the rate, direction, depth and whole chain that the channel had then.
 - A period begins exactly when recording starts, or the rate, the direction, the depth or anything in the chain changes.
-- A channel's azimuth is the exact sum of its path's and its sensor's, modulo 360, or 0 if it's vertical. Any turn changes it, unless it's vertical.
-- Each stage has its model's units. Its gain is that of its path's latest calibration, or else its model's.
+- A channel's azimuth is the exact sum of its path's and its sensor's, modulo 360, or 0 if it's vertical. So turning a sensor changes the azimuth of all but its vertical channels.
+- Each instrument in a chain has its model's units. Its gain is that of its path's latest calibration, or else its model's.
 - No instrument is in periods of two stations at once.
 
-Proved of what goes into the files:
+Proved of the figures for `build`:
 
-- The entries made for a station's file cover each period of each channel. An entry has its period's own times, rate, direction, depth and stages.
-- The list of periods that's made for `factors.csv` and the summary has every period, under its own station and channel.
-- An entry has a conversion factor if its chain starts at a sensor and its units match at every cable. Otherwise it has none, and names the first fault.
-- Its sensitivity is the exact product of its stages' gains. Its conversion factor is 1 divided by that, rounded to 12 significant digits, with ties to even.
-- An instrument's history ends with it where the replay left it. All through each period that it lists, the instrument was at that period's station. An installation is noted only when the instrument is free, and a removal only from the station where it is.
-- `check` and `stationxml` write no file. `build` writes files only by saving its folder, from a log that was read with no mistake found. The old folder is given up only if it passed the check for other people's files, after the last new file was written.
+- Every period is listed for its station's file, with its own times, rate, direction, depth and chain.
+- Every period is listed for `factors.csv` and the summary, under its own station and channel.
+- A period has a conversion factor if its chain starts at a sensor and its units match at every cable. Otherwise it has none, and names the first fault.
+- Its sensitivity is the exact product of its chain's gains. Its conversion factor is 1 divided by that, rounded to 12 significant digits, with ties to even.
+- An instrument's history ends with it where the log leaves it. All through each period that it lists, the instrument was at that period's station. It shows an installation only when the instrument is free, and a removal only from the station where it is.
 
-Proved of what goes into the export:
+Proved of the figures for the export:
 
-- Its entries have each period of each channel exactly once. They have the same times, rate, direction, depth and sensitivity as a build's entries, and no sensitivity where there's no factor.
-- A period's elevation is exactly its station's less its depth. A station's entry runs from its earliest start to its latest end, and has no end exactly if a period is open.
-- A channel whose name has a dot has the location and code that its name gives. Any other has its name as its code, and the location from `--location`, or else an empty one. So with `--location` no location is empty, unless a name begins with a dot. That a log with such a name is refused is only tested.
-- With `--location`, two of a station's channels that get the same location and code never have periods that overlap.
-- It's refused exactly if a station with channels lacks a coordinate, one of those channels has several dots in its name or ends in one, or `--location` would make one channel of two that are recorded at once.
-- Text that's been escaped has only characters that XML allows, and no `<`, `>` or bare `&`, nor a `"` in an attribute.
+- Every period is listed exactly once, with the times, rate, direction, depth and sensitivity that `build` has. It has no sensitivity where there's no factor.
+- A period's elevation is exactly its station's exported elevation less its depth. That the station's coordinates are the log's is only tested.
+- A station runs from its earliest start to its latest end, and has no end exactly if a period is open.
+- A name with a dot, such as `10.HHZ`, keeps its location and code. Any other name becomes the code, and gets the location from `--location`, or else an empty one.
+- With `--location`, no location is empty. The proof leaves out names that begin with a dot: they're a mistake in the log, and refusing them is only tested.
+- With `--location`, two of a station's channels that get the same location and code never overlap in time.
+- A log with no mistakes is refused in just three cases, and always in those: a station with channels lacks a coordinate, a channel's name has several dots or ends in one, or `--location` would make one channel of two that are recorded at once.
+- Escaping text for XML leaves only characters that XML allows, and no `<`, `>` or bare `&`, nor a `"` in an attribute. That the whole document is well formed is only tested.
+
+Proved of writing files:
+
+- `check` and `stationxml` write no file. `build` writes only its folder, and only if no mistake was found in the log.
+- `build` replaces the old folder only after a check for files of your own has passed, and makes that check after writing its last new file. That the check finds them is only tested, and a file that you save there after it can be lost.
 
 Only tested:
 
-- Reading the log: its lines, words, numbers and times, the order of events with the same time, and the mistakes that are found before the replay, such as a cable into a sensor, a swap for another kind of instrument or the placing of anything but a sensor.
-- Turning entries into text: printing numbers, times and problems, JSON, making the table's rows from the entries, the order of rows and that none is repeated, the summary, and which text goes in which file.
-- Turning the export's entries into XML: that each is printed once, its elements and their order, and that the whole document is well formed and reads back as the log's text. So are Created, a station's name and coordinates, the frequency, which faults a refusal names, reading `--location`, and that the document is otherwise the same with it and without it.
+- Reading the log: its lines, words, numbers and times, that 1200 and 1.2e3 count as the same, and the order of lines with the same time. So is finding the mistakes that don't depend on earlier visits, such as a cable into a sensor, a swap for another kind of instrument or the placing of anything but a sensor.
+- Reading the options, and passing `--location` on to the export.
+- Printing the files and the summary: numbers, times, problems, JSON, a station's name and coordinates, and which text goes in which file. So is that the table has one row for each period, in order, with its figures in the right columns.
+- Printing the export: that each period is printed once, with the right elements in the right order, that its text reads back as the log's, and that `--location` changes nothing but locations. So are Created, a station's name, the frequency, and which faults a refusal names.
 - The rest of an instrument's history: its wording, that no event or period is left out, and each period's channel, path and gain.
-- Which files count as someone's own, and that the folder is the old one or the new one after a kill, a power cut, a failing disk or two builds at once.
+- That the folder is the old one or the new one after a kill, a power cut, a failing disk or two builds at once.
 
 Besides examples, generated logs are compared with a plain model (src/model.tests), on each refusal's line, the summary, all three kinds of file and the export, with and without a location. The figures from a log of 30,000 visits and as many calibrations are compared with a separate calculation. Python's XML parser reads that log's export, and one whose text has every character that a log can hold.
 
