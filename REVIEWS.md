@@ -1,5 +1,53 @@
 # Reviews
 
+## 2027-01-09, second review, of a5088e0
+
+**One bug, in the output folder's permissions. No wrong figure was found.**
+
+### Bug: a build can open its folder to people who were kept out
+NOTES.md says that the output folder "keeps its own permissions, less the umask, and one that was opened to another group is refused".
+
+**Input.** On Linux, with umask 022, build the example into `history`, make that private, let one colleague in by an access list, and build again:
+
+    stationlog build example/equipment.txt example/visits.txt --out history
+    chmod 700 history
+    setfacl -m u:1234:rx history
+    stationlog build example/equipment.txt example/visits.txt --out history
+
+I had no `setfacl`, so I set the same list (`user::rwx, user:1234:r-x, group::---, mask::r-x, other::---`) as the attribute `system.posix_acl_access`.
+
+**Right answer.** The folder has the same permissions afterwards, or else the build is refused with exit code 3. Either way, the owner's group still can't read it.
+
+**What it did.** It exits with 0 and no warning. The list is gone and the folder is a plain 750, with files of 644. So **the owner's whole group may now read everything**, including the stations' coordinates, and the colleague's own access is lost. I read that from the permissions, and didn't try it as another user.
+
+The same rule fails in these cases too, each with exit code 0:
+- A folder that's opened to another group by a list (`g:50:rx` in place of `u:1234:rx`) isn't refused, though one that's opened by `chgrp` is. That group loses its access, and the owner's group gains it.
+- A folder of 755 whose list shuts one user out (`u:1234:---`) loses the list, which lets that user in.
+- A folder that was made read-only (555 or 500) is replaced, and comes back writable (755 or 700). One of 2750 comes back as 750.
+
+### For the owner to decide
+None of these goes against SPEC.md, README.md or NOTES.md, and none gives a warning. Each example is a further log file, given after the two in example/. The earlier review's four points are still open.
+
+1. **A visit with only a date comes before one with a time on that day, even if it's written after it.** With `visit 2025-01-01T10:00 RIM`, `place T-0533 depth=1`, `visit 2025-01-01 RIM note="afternoon"` and `place T-0533 depth=2`, the sensor stays at depth 1 for good. A date means midnight, as README.md says. Should mixing the two at one station on one day get a warning?
+2. **A no-break space, as in text that's pasted from a data sheet, hides the setting after a unit.** In `sensor Q input=m/s frequency=5 output=V gain=1`, with U+00A0 before `frequency`, the export has the unit `m/s frequency=5` and a frequency of 1. `axes=` is lost in the same way. Should such a space outside quotes be a mistake?
+3. **The note of a visit that only changes cables or channels is in no output.** `visit 2025-01-01 RIM note="N and E were crossed"` with `unplug T-0533:N D-101:2` begins a period, but no file says why.
+
+Smaller things:
+- `station X name=Vent #3 latitude=1 longitude=2 elevation=3` is a station called Vent with no coordinates, since `#3` starts a comment. Only the export would notice.
+- A unit that begins with `=` goes into factors.csv as it is, where a spreadsheet would take it for a formula.
+- If a build can't print its summary, it exits with 101 although the folder has been written.
+
+### What was tried
+All of it ran on the built program, and it looks where the earlier review didn't.
+
+- **A separate replay, in Python, of 1,000 random logs with changing wiring** (about 69,000 periods): moves between stations, swaps across models, amplifiers in series, shared outputs, broken chains, placings and calibrations, shuffled over three files. The periods and figures agreed in the table, the station files and the export, and so did the events and periods of every instrument's history.
+- **10,000 of those logs with a line or word dropped, repeated, moved or replaced.** None panicked, and no refusal printed XML.
+- **`--out`** as a file, a pipe, a dangling link, the working folder, a folder inside a build, and with `/`, `/.` or `/..` at its end.
+- **Files of one's own** with hidden, non-UTF-8 or nearly matching names, hard links, and a folder with the name of a build's temporary one. None was lost.
+- **Damage:** the list of a build's files cut short, removed or given CR LF, a write that fails partway, and a log that's replaced during 300 exports.
+- **Text and times:** stations called CON or `A..B`, notes in other scripts, leap seconds with offsets, and malformed clocks and offsets.
+- **Size:** 50,000 instruments, 50,000 swaps, 50,000 placings, 1,000 swaps in one visit, 10,000 channel names in turn, two names that take 40,000 turns under `--location`, 200,000 mistakes, and a note of 10 MB. The most was 2 s and 600 MB.
+
 ## 2027-01-09, of 19a6e19
 
 **No bug found.**
