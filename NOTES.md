@@ -1,10 +1,7 @@
 # Notes
 
 ## Open questions
-The owner has settled the earlier ones. These came up with `--location`, and were decided here.
-
-- **What if a station records both `HHZ` and `00.HHZ` at once, and is exported with `--location 00`?** The export is refused, with exit code 1. The ticket would make them one channel with overlapping periods, which breaks rule 1, and software couldn't tell which sensitivity applies. Leaving one out or changing its location would break rule 7 or 9. Another location, or none, still exports that log.
-- **What if it records them one after the other?** Both are exported as 00.HHZ, each with the periods that `build` gives it. So a change of name in the log still begins a period, even if nothing else changes: rule 2 is taken to be about the log's channels. The alternatives are to join those two periods, against rule 7, or to refuse.
+None. The owner has settled the earlier ones.
 
 ## Rules that must always hold
 1. A channel's periods never overlap. In the export, a channel is a station's location and code.
@@ -44,4 +41,5 @@ The owner has settled the earlier ones. These came up with `--location`, and wer
 - A sensor without axes keeps the azimuth that it takes over in a swap, and passes it on to the next.
 - A character that XML can't hold, such as a control character, is exported as U+FFFD.
 - In the export, a station whose name is blank counts as having none, and an amplifier is listed each time that the signal passes through it.
+- Two names that `--location` makes one channel keep their own periods if they take turns. So a change of name in the log begins a period, even if nothing else changes: rule 2 is about the log's channels.
 - What only the export refuses is reported once the log has no mistakes, by station and channel and not by line.
