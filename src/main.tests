@@ -1,4 +1,5 @@
 // These tests run the real main on a simulated machine.
+import file_details
 import sim
 import server/scenarios {
   CommandResult, check_all_or_nothing, check_concurrent, main_host, read_file, run_command,
@@ -125,6 +126,10 @@ test "someone's own file isn't replaced by a new one of the same name" with scen
   })
 }
 
+fn has_last_new_file() -> Bool {
+  main_host().edit_disk(disk => disk.files.any((name, _) => name.ends_with("C.json")))
+}
+
 test "a file that's saved while a build is writing its own isn't lost" with scenarios {
   operation = each(1..=200)
   with_earlier_build(() => {
@@ -134,15 +139,32 @@ test "a file that's saved while a build is writing its own isn't lost" with scen
       () => run_command("build new --out o"),
       _ => {
         write_file("o/notes.txt", "mine")
-        var has_last_file = false
-        main_host()
-          .edit_disk(disk => has_last_file = disk.files.any((name, _) => name.ends_with("C.json")))
-        not has_last_file
+        not has_last_new_file()
       },
     )
 
     if operation == 200 { expect was_writing is none }  // So no operation was left out.
     if was_writing == true { expect read_file("o/notes.txt") == "mine" }
+  })
+}
+
+test "a folder that's made private while a build is writing stays private" with scenarios {
+  operation = each(1..=200)
+  with_earlier_build(() => {
+    (_, was_writing) = sim.pause_at_file_operation(
+      operation,
+      1m,
+      () => run_command("build new --out o"),
+      _ => {
+        file_details.chmod("o", 0o700)
+        not has_last_new_file()
+      },
+    )
+
+    if operation == 200 { expect was_writing is none }  // So no operation was left out.
+    if was_writing == true {
+      expect file_details.metadata("o", follow: false)?.mode == 0o700
+    }
   })
 }
 
