@@ -1,7 +1,9 @@
 # Notes
 
 ## Open questions
-None. The owner has settled the earlier ones.
+The owner has settled the earlier ones.
+
+- **Does anyone build on macOS or NFSv4, with an access list on the output folder?** Rule 11 is kept only for modes and Linux's POSIX lists. A build doesn't see the other kinds, so it still drops them. The alternative is to refuse every rebuild on those systems.
 
 ## Rules that must always hold
 1. A channel's periods never overlap. In the export, a channel is a station's location and code.
@@ -14,6 +16,7 @@ None. The owner has settled the earlier ones.
 8. The export is well-formed XML, whatever text the log has.
 9. In an export made with `--location`, no channel has an empty location, and one that the log gave is never changed.
 10. Without `--location`, the export is exactly as it was before there was such an option.
+11. A build never gives anyone more access to an existing output folder than they had. As in rule 6, it can miss a change that's made while it runs, after its last check.
 
 ## Other rules
 - What affects a channel's readings is its sample rate, its azimuth, dip and depth, and the instruments, paths and gains that lead to its recorder. Equipment beyond a missing link doesn't.
@@ -36,7 +39,7 @@ None. The owner has settled the earlier ones.
 - A link in the output folder is never a build's. Nor is a file in place of one of its folders, or the reverse.
 - Every described station and instrument gets a file, even if it was never used.
 - The folder above `--out` has to exist, and `--out` can't be `.` or a link.
-- The output folder is one person's. It keeps its own permissions, less the umask, and one that was opened to another group is refused with "access is denied".
+- Rule 11 is about the output folder itself. Its files and subfolders are made anew, with a new one's permissions. It may gain the set-group-ID bit of the folder above, which gives nobody access.
 - An instrument's history lists a placing even if it changes nothing. It doesn't list what a sensor takes over in a swap.
 - A sensor without axes keeps the azimuth that it takes over in a swap, and passes it on to the next.
 - A character that XML can't hold, such as a control character, is exported as U+FFFD.

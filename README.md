@@ -17,7 +17,17 @@ Expands a field log of instrument installations and swaps into dated channel des
 
 A sensitivity is in counts per `unit`. Multiply a reading in counts by the conversion factor to get it in that unit. A period includes its start and not its end, and has no end if it's still going on.
 
-`build` replaces the whole folder, along with any edits to its files or their permissions. It knows its own files by name, and refuses a folder that holds anything else. It looks just before it syncs the new folder and swaps it in, so don't save your own files there while it runs.
+`build` replaces the whole folder, along with any edits to its files or their permissions. It knows its own files by name, and refuses a folder that holds anything else. It looks just before it syncs the new folder and swaps it in, so don't save your own files there, or change its permissions, while it runs.
+
+The folder itself keeps its permissions, less the umask. Where they'd be lost, `build` says why, exits with 3 and leaves it untouched. It refuses a folder that:
+
+- has an access list, or a default list, other than what it would inherit from the folder above. That includes having none where it would inherit one. A list that's only inherited is fine, even if `chmod` has narrowed it.
+- doesn't let its owner read, write and enter it, such as one of 555.
+- has a sticky or set-user-ID bit, or a set-group-ID bit that the folder above lacks.
+- belongs to another user.
+- isn't of the group that a new folder would get, if it has an access list or gives its group other rights than everyone else.
+
+To share a private folder with a colleague, put the access list on a folder above it. `build` sees only the lists that `setfacl` sets on Linux. **Other kinds, such as those of macOS and NFSv4, go unnoticed and are lost,** so keep those on a folder above too.
 
 The exit code is 1 for a mistake in the log, which is reported with its file and line, 2 for a wrong option or a log that can't be read, and 3 if the folder can't be written. A period with no factor is part of the history, so the code is still 0.
 
@@ -126,6 +136,7 @@ Proved of writing files:
 
 - `check` and `stationxml` write no file. `build` writes only its folder, and only if no mistake was found in the log.
 - `build` replaces the old folder only after a check for files of your own has passed, and makes that check after writing its last new file. That the check finds them is only tested, and a file that you save there after it can be lost.
+- The same goes for its check of the folder's permissions. That this refuses the right folders is only tested, and a change that you make after it can be lost.
 
 Only tested:
 
@@ -136,6 +147,6 @@ Only tested:
 - The rest of an instrument's history: its wording, that no event or period is left out, and each period's channel, path and gain.
 - That the folder is the old one or the new one after a kill, a power cut, a failing disk or two builds at once.
 
-Besides examples, generated logs are compared with a plain model (src/model.tests), on each refusal's line, the summary, all three kinds of file and the export, with and without a location. The figures from a log of 30,000 visits and as many calibrations are compared with a separate calculation. Python's XML parser reads that log's export, and one whose text has every character that a log can hold.
+Besides examples, generated logs are compared with a plain model (src/model.tests), on each refusal's line, the summary, all three kinds of file and the export, with and without a location. The figures from a log of 30,000 visits and as many calibrations are compared with a separate calculation. Python's XML parser reads that log's export, and one whose text has every character that a log can hold. A thousand folders with random permissions are rebuilt on a real disk, and what each person may do is worked out before and after.
 
 It isn't proved that the program never panics. That every serial and station in an event was described, that a sensitivity isn't zero, that an exported station has a period, that a turned azimuth is in range, and that a number prints as valid JSON are checked at run time.

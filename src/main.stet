@@ -8,6 +8,7 @@ import ./history { History }
 import ./inventory { Code, Unexportable }
 import ./lines { LogFile, Mistakes }
 import ./output
+import ./permissions { Obstacle }
 import ./reports
 import ./stationxml
 
@@ -50,6 +51,7 @@ fn save(found: History, folder: cli.File) {
   output.save(found, folder.path()) catch failure {
     reason = match failure {
       output.ForeignFile(file) => "{folder} holds {file.name}, which no build wrote"
+      Obstacle(obstacle) => "its permissions would be lost: {folder} {obstacle.message}"
       io.Error(e) => e.unquoted()
       error.Error(e) => e.operator_message()
     }
