@@ -371,3 +371,14 @@ test "two names for one channel are exported if they take turns, or are at two s
     expect run_on_visits("stationxml --network VO --location 00", log) == CommandResult { stdout }
   })
 }
+
+const cut_off = "warning: this line has no line end, so the file may be cut off"
+
+test "a log that's cut off inside a number gets a warning, and the same answer" with scenarios {
+  with_example(() => {
+    write_file("cut", "# Bench tests\ncalibration 2025-01-01 T-0533:Z gain=119")
+    built = run_command("build equipment visits cut --out o")
+    expect built.exit_code == 0 and built.stderr == "cut:2: {cut_off}\n"
+    expect read_file("o/factors.csv") is some(factors) and factors.contains(",47600000,")
+  })
+}
