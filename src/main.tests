@@ -382,3 +382,31 @@ test "a log that's cut off inside a number gets a warning, and the same answer" 
     expect read_file("o/factors.csv") is some(factors) and factors.contains(",47600000,")
   })
 }
+
+test "wherever a log is cut inside a line, every command warns, and otherwise does the same"
+    with scenarios {
+  whole = "\u{feff}# Bench\r\n\ncalibration 2025-01-01 T-1:Z gain=1196.5 \n".bytes
+  command = each("check", "build --out o", "stationxml --network VO")
+  with_export_files(() => {
+    for size in 0..=whole.size {
+      kept = whole[..size]
+      write_file("cut", concat([kept, "\n"]))
+      ended = run_command("{command} equipment.txt cut turned.txt")
+      expect not ended.stderr.contains("warning")
+
+      write_file("cut", kept)
+      line = kept.count(byte => byte == '\n') + 1
+      warning = if size == 0 or kept.ends_with("\n") { "" } else { "cut:{line}: {cut_off}\n" }
+      expect run_command("{command} equipment.txt cut turned.txt")
+        == CommandResult { ..ended, stderr: warning + ended.stderr }
+    }
+  })
+}
+
+test "each file that may be cut off gets its own warning" with scenarios {
+  with_example(() => {
+    write_file("a", "station A")
+    write_file("b", "\n\n# The end")
+    expect run_command("check a b").stderr == "a:1: {cut_off}\nb:3: {cut_off}\n"
+  })
+}
