@@ -31,6 +31,8 @@ To share a private folder with a colleague, put the access list on a folder abov
 
 The exit code is 1 for a mistake in the log, which is reported with its file and line, 2 for a wrong option or a log that can't be read, and 3 if the folder can't be written. A period with no factor is part of the history, so the code is still 0.
 
+Every command warns on standard error of a log file that isn't empty and doesn't end with LF, since it may be cut off. The output and the exit code stay the same. **A cut between two lines goes unnoticed.**
+
 ## The export
 
 `stationxml` prints StationXML 1.2, and writes no file. The network's code is one to eight capital letters or digits.
@@ -141,6 +143,7 @@ Proved of writing files:
 Only tested:
 
 - Reading the log: its lines, words, numbers and times, that 1200 and 1.2e3 count as the same, and the order of lines with the same time. So is finding the mistakes that don't depend on earlier visits, such as a cable into a sensor, a swap for another kind of instrument or the placing of anything but a sensor.
+- The warning of a file that may be cut off.
 - Reading the options, and passing `--location` on to the export.
 - Printing the files and the summary: numbers, times, problems, JSON, a station's name and coordinates, and which text goes in which file. So is that the table has one row for each period, in order, with its figures in the right columns.
 - Printing the export: that each period is printed once, with the right elements in the right order, that its text reads back as the log's, and that `--location` changes nothing but locations. So are Created, a station's name, the frequency, and which faults a refusal names.

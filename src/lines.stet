@@ -54,6 +54,12 @@ pub fn split(files: [LogFile]) -> List<Line> {
   lines
 }
 
+// Returns the last line, if it has no line end.
+pub fn LogFile.unended_line(self) -> Place? {
+  if @contents.is_empty() or @contents.ends_with("\n") { return none }
+  Place { file: @name, line: @contents.count(byte => byte == '\n') + 1 }
+}
+
 // Carries on past a line with a mistake, and then fails with all that were found.
 pub fn read_each(log: [Line], read_line: fn(Line) fails Mistake) {
   var mistakes = List<Mistake>()

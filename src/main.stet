@@ -43,8 +43,18 @@ Export is cli.Cli {
 // Nothing else is ever written or removed.
 claim never uses files except [files.read, output.save]
 
-fn read_history(logs: Logs) -> History {
-  history.read(logs.map(log => LogFile { name: "{log}", contents: io.read(log.path()) }))
+fn read_history(logs: Logs) -> History { history.read(logs.map(log => read_log(log))) }
+
+fn read_log(log: cli.File) -> LogFile {
+  file = LogFile { name: "{log}", contents: io.read(log.path()) }
+
+  // This isn't a mistake, since some editors save whole files that way.
+  if file.unended_line() is some(place) {
+    warning = "{place}: warning: this line has no line end, so the file may be cut off"
+    io.print_error(printf.replace_control_chars(warning))
+  }
+
+  file
 }
 
 fn save(found: History, folder: cli.File) {

@@ -88,7 +88,8 @@ test "a log whose lines end in CR alone isn't taken for one comment" with scenar
     write_file("mac", concat(["# Visits\n", visits]).replace("\n", "\r"))
     expect run_command("build equipment mac --out o") == CommandResult {
       exit_code: 1,
-      stderr: "mac:1: this line has a line break in it: end each line with LF or CR LF\n",
+      stderr: "mac:1: {cut_off}\n"
+        + "mac:1: this line has a line break in it: end each line with LF or CR LF\n",
     }
 
     expect read_file("o/factors.csv") == factors
@@ -212,7 +213,7 @@ fn with_export_files(scene: fn()) {
 }
 
 fn run_on_visits(command: Str, text: Str) -> CommandResult {
-  write_file("visits.txt", text)
+  write_file("visits.txt", "{text}\n")
   run_command("{command} equipment.txt visits.txt")
 }
 
