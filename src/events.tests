@@ -113,3 +113,50 @@ test "a placing needs one sensor, and an azimuth or a depth that suits it" {
       log:10: depth= isn't a number
       """
 }
+
+const needs_time = "so give this one a time of day"
+
+test "a visit or a calibration with only a date can't follow a later one of that day" {
+  expect mistakes("""
+    visit 2025-01-01T10:00 EAST
+      place T1 depth=1
+    visit 2025-01-01 EAST note="Afternoon"
+      place T1 depth=2
+    calibration 2025-01-01T10:00 S1:Z gain=1100
+    calibration 2025-01-01 S1 gain=1196.5 note="Done again"
+    """)
+    == """
+      log:3: a date alone means midnight, which is before the visit at log:1, {needs_time}
+      log:6: a date alone means midnight, which is before the calibration at log:5, {needs_time}
+      """
+}
+
+test "in any other case, a date means midnight" {
+  day = described_log("""
+    visit 2025-01-01 EAST note="The date comes first"
+      place T1 depth=1
+    visit 2025-01-01T10:00 EAST
+      place T1 depth=2
+    visit 2025-01-01 WEST note="Another station"
+    visit 2025-01-01T00:00 EAST note="Midnight is spelled out"
+      place T1 depth=3
+    visit 2025-02-01T07:00+08:00 EAST note="Still January in UTC"
+      place T1 depth=4
+    visit 2025-02-01 EAST
+      place T1 depth=5
+    calibration 2025-03-01T10:00 T1:Z gain=1100
+    calibration 2025-03-01 T1:N gain=1100 note="Another path"
+    """)
+  other = LogFile {
+    name: "other",
+    contents: copy "visit 2025-01-01 EAST\nplace T1 azimuth=10".bytes,
+  }
+
+  expect events_of(day + [other]).map(event => "{event.place}").join(" ")
+    == "log:2 log:7 other:2 log:4 log:9 log:11 log:13 log:12"
+}
+
+test "a file that's given twice isn't below itself" {
+  text = "visit 2025-01-01 EAST\nvisit 2025-01-01T10:00 EAST"
+  expect events_of(described_log(text) + log(text)).is_empty()
+}
