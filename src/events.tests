@@ -160,3 +160,65 @@ test "a file that's given twice isn't below itself" {
   text = "visit 2025-01-01 EAST\nvisit 2025-01-01T10:00 EAST"
   expect events_of(described_log(text) + log(text)).is_empty()
 }
+
+// Times around the start of 1970, where rounding toward zero would get the day wrong. `day` and
+// `second` are in UTC.
+table Written   | text: Str                | day: Int | second: Int {
+  eve           | "1969-12-31"             | -1       | 0
+  eve_morning   | "1969-12-31T10:00"       | -1       | 36_000
+  still_eve     | "1970-01-01T07:00+08:00" | -1       | 82_800
+  date          | "1970-01-01"             | 0        | 0
+  midnight      | "1970-01-01T00:00"       | 0        | 0
+  local_morning | "1970-01-01T08:00+08:00" | 0        | 0
+  first_second  | "1970-01-01T00:00:01"    | 0        | 1
+  local_eve     | "1969-12-31T20:00-10:00" | 0        | 21_600
+  last_second   | "1970-01-01T23:59:59Z"   | 0        | 86_399
+  next_date     | "1970-01-02"             | 1        | 0
+}
+
+table Topic | keyword: Str  | rest: Str {
+  east      | "visit"       | "EAST"
+  west      | "visit"       | "WEST"
+  vertical  | "calibration" | "T1:Z gain=1"
+  north     | "calibration" | "T1:N gain=1"
+}
+
+fn files_of(texts: [Text]) -> List<LogFile> {
+  var files = described_log("")
+  for number, text in texts {
+    files.push(LogFile { name: "{number}", contents: copy text.bytes })
+  }
+
+  files
+}
+
+test "a date alone is refused exactly if it would jump ahead of a line above it, on its day" (
+  drawn: [List<(Topic, Written)>; 2],
+) {
+  var texts = List<Text>(), expected = List<Text>(), calibrated = Set<(Topic, Int, Int)>()
+  for file, rows in drawn {
+    var text = "", above = List<(Topic, Written)>()
+    for (topic, time) in rows {
+      // Two calibrations for one time are another mistake.
+      key = (topic, time.day, time.second)
+      if topic.keyword == "calibration" and calibrated.has(key) { continue }
+      calibrated.add(key)
+
+      later =
+        above.find_where(((other, at)) => other == topic and at.day == time.day and at.second > 0)
+      if time is :eve | :date | :next_date and later is some(index) {
+        named = "the {topic.keyword} at {file}:{index + 1}"
+        expected.push(
+          "{file}:{above.size + 1}: a date alone means midnight, which is before {named}, {needs_time}"
+        )
+      }
+
+      text.add("{topic.keyword} {time.text} {topic.rest}\n")
+      above.push((topic, time))
+    }
+
+    texts.push(text)
+  }
+
+  expect mistakes_in(() => _ = events_of(files_of(texts))) == expected.join("\n")
+}
