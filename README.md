@@ -81,6 +81,7 @@ A log may be spread over several files, and its descriptions, calibrations and v
 - A sensor's **frequency** is the one at which its gain holds, in hertz. It's 0 or more, and 1 if it isn't given.
 - A **calibration** sets the gain of one path of one instrument from then on, wherever it is.
 - A **time** is `2024-03-09`, which means midnight, or `2024-03-09T14:30`, with seconds if you like. It's in UTC unless it has an offset, such as `-10:00`.
+- A **date alone** is a mistake in a visit if its station has a visit later on that day in UTC, higher up in the same file. So it is in a calibration, below a later one of that path and day. Give a time of day, even if it's `T00:00`. **In any other case a date still means midnight,** so it comes before that day's timed lines in other files, or for other stations and paths.
 - A station's settings and all notes are optional.
 
 | A visit's step | What it does |
@@ -142,7 +143,7 @@ Proved of writing files:
 
 Only tested:
 
-- Reading the log: its lines, words, numbers and times, that 1200 and 1.2e3 count as the same, and the order of lines with the same time. So is finding the mistakes that don't depend on earlier visits, such as a cable into a sensor, a swap for another kind of instrument or the placing of anything but a sensor.
+- Reading the log: its lines, words, numbers and times, that 1200 and 1.2e3 count as the same, and the order of lines with the same time. So is finding the mistakes that don't depend on earlier visits, such as a cable into a sensor, a swap for another kind of instrument, the placing of anything but a sensor or a date that needs a time of day.
 - The warning of a file that may be cut off.
 - Reading the options, and passing `--location` on to the export.
 - Printing the files and the summary: numbers, times, problems, JSON, a station's name and coordinates, and which text goes in which file. So is that the table has one row for each period, in order, with its figures in the right columns.

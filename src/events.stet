@@ -26,11 +26,18 @@ pub data Event { time: Moment, place: Place, note: Text?, action: Action }
 
 data Visit { time: Moment, station: Text, note: Text? }
 
+type Subject = station(Text) | path(Link)
+
+// For each file, subject and day in UTC, the first line whose time is after midnight.
+type TimedLines = Map<(Text, Subject, Int), Place>
+
+const seconds_in_day = 86_400
+
 // Returns the events in order of time. Those with the same time stay in the order of the log.
 pub fn read(log: [Line], catalog: Catalog) -> List<Event> {
   claim if succeeds { are_in_order(result) }
 
-  var events = List<Event>(), calibrated_at = Map<(Link, Moment), Place>()
+  var events = List<Event>(), calibrated_at = Map<(Link, Moment), Place>(), timed = TimedLines()
 
   // If a visit's own line has a mistake, `visit` is none, but its steps aren't blamed for that.
   var visit: Visit? = none, file_of_visit: Text? = none
@@ -38,12 +45,12 @@ pub fn read(log: [Line], catalog: Catalog) -> List<Event> {
     :sensor | :amplifier | :recorder | :instrument | :station => file_of_visit = none
     :calibration => {
       file_of_visit = none
-      events.push(read_calibration(line, catalog, edit calibrated_at))
+      events.push(read_calibration(line, catalog, edit calibrated_at, edit timed))
     }
     :visit => {
       file_of_visit = line.place.file
       visit = none
-      visit = read_visit(line, catalog)
+      visit = read_visit(line, catalog, edit timed)
     }
     :install | :remove | :swap | :place | :plug | :unplug | :record | :stop => {
       if file_of_visit != line.place.file {
@@ -71,6 +78,7 @@ fn read_calibration(
   line: Line,
   catalog: Catalog,
   edit calibrated_at: Map<(Link, Moment), Place>,
+  edit timed: TimedLines,
 ) -> Event {
   [time_word, link_word] = line.operands else fail line.misuse()
   time = line.time(time_word)
@@ -80,16 +88,37 @@ fn read_calibration(
     fail line.mistake("{link} already has a calibration for this time, at {place}")
   }
 
+  check_order_in_day(line, time_word, time, :path(link), edit timed)
   calibrated_at[(link, time)] = line.place
   Event { time, place: line.place, note: line.settings.get("note"), action }
 }
 
-fn read_visit(line: Line, catalog: Catalog) -> Visit {
-  [time, station] = line.operands else fail line.misuse()
-  Visit {
-    time: line.time(time),
-    station: catalog.station_code(line, station),
-    note: line.settings.get("note"),
+fn read_visit(line: Line, catalog: Catalog, edit timed: TimedLines) -> Visit {
+  [time_word, station_word] = line.operands else fail line.misuse()
+  time = line.time(time_word)
+  station = catalog.station_code(line, station_word)
+  check_order_in_day(line, time_word, time, :station(station), edit timed)
+  Visit { time, station, note: line.settings.get("note") }
+}
+
+// A date alone means midnight, so it would be replayed before a timed line that's written above it.
+fn check_order_in_day(
+  line: Line,
+  time_word: Str,
+  time: Moment,
+  take subject: Subject,
+  edit timed: TimedLines,
+) {
+  key = (line.place.file, subject, time.seconds().floor_div(seconds_in_day))
+  first = timed.get(key) else {
+    if time.seconds() % seconds_in_day != 0 { timed[key] = line.place }
+    return
+  }
+
+  // The timed line can be further down if the file is given twice.
+  if not time_word.has('T') and first.line < line.place.line {
+    problem = "a date alone means midnight, which is before the {line.keyword.name} at {first}"
+    fail line.mistake("{problem}, so give this one a time of day")
   }
 }
 
