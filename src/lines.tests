@@ -124,6 +124,18 @@ test "each line that staff can see is read, or else the log is refused" (
   expect found.map(line => line.operands) == expected
 }
 
+test "a no-break space is a mistake, except in quotes or a comment" {
+  pasted = "sensor Q input=m/s\u{a0}frequency=5 output=V gain=1"
+  expect mistakes_in(() => _ = split(log(pasted)))
+    == "log:1: U+00A0 is only allowed in double quotes or a comment: use a plain space or a tab"
+
+  allowed = split(log("""
+    station VENT name="Vent\u{a0}3"  # 40\u{202f}m from the rim
+    sensor Q input=m/s\tfrequency=5 output=V gain=1
+    """))
+  expect allowed[0].settings["name"] == "Vent\u{a0}3" and allowed[1].settings["frequency"] == "5"
+}
+
 test "a time is in UTC unless it has an offset" {
   for (written, meant) in [
     ("2024-02-29", "2024-02-29T00:00:00Z"),
