@@ -136,6 +136,34 @@ test "a no-break space is a mistake, except in quotes or a comment" {
   expect allowed[0].settings["name"] == "Vent\u{a0}3" and allowed[1].settings["frequency"] == "5"
 }
 
+// Unicode's White_Space, but for a plain space, a tab and LF.
+const other_spaces: List<Text> = [
+  "000B", "000C", "000D", "0085", "00A0", "1680", "2000", "2001", "2002", "2003", "2004", "2005",
+  "2006", "2007", "2008", "2009", "200A", "2028", "2029", "202F", "205F", "3000",
+]
+
+test "other white space is refused by its code, wherever it's outside quotes and comments" {
+  code = each(other_spaces)
+  number = code.parse_digits(16) else panic("the codes are in hexadecimal")
+  space = Char.of(u32(number)) else panic("the codes are of characters")
+  is_break = code is "000B" | "000C" | "000D" | "0085" | "2028" | "2029"
+
+  // Under each character is what a space in front of it is in: q for quotes, and c for a comment.
+  text = ` sensor Q#1 input="a \" #b" output=V# gain=1 # 6" "x `
+  zone = `                   qqqqqqqq                   ccccccc`
+  for at in 0..text.size {
+    found = mistakes_in(() => _ = split(log("{text[..at]}{space}{text[at..]}\r\n")))
+    if zone[at] == ' ' {
+      expect found.starts_with("log:1: ") and found.contains("U+{code}")
+    } else if is_break and not (at == text.size - 1 and number < 128) {
+      // A comment may end in an ASCII line break, which hides nothing.
+      expect found == "log:1: this line has a line break in it: end each line with LF or CR LF"
+    } else {
+      expect found == ""
+    }
+  }
+}
+
 test "a time is in UTC unless it has an offset" {
   for (written, meant) in [
     ("2024-02-29", "2024-02-29T00:00:00Z"),
