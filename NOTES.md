@@ -28,7 +28,8 @@ The owner has settled the earlier ones.
 - Visits with the same time are replayed in the order of the log, and files in the order given. So to move an instrument within a day, write its removal first, or give times of day. Two stations can't exchange instruments by a `swap` each at the same time.
 - Two calibrations of one path for the same time are a mistake, and so is a cable that closes a loop, leads into a sensor or leads out of a recorder.
 - A chain with several faults is reported by the first along the signal's way.
-- A log is UTF-8, and its lines end with LF or CR LF. Any other line break inside a line, such as a CR by itself, is a mistake, even in a comment.
+- A log is UTF-8, and its lines end with LF or CR LF. Any other line break inside a line, such as a CR by itself, is a mistake, even in a comment. A CR that ends the file counts as a CR LF that was cut off, and gets only the warning.
+- White space is what Unicode calls White_Space, so it includes a form feed at either end of a line, and not a zero-width space (U+200B).
 - An apostrophe outside double quotes is a mistake, and so are quotes around part of a value. A backslash is an ordinary character except in `\"`, so a value in quotes can't end with one.
 - Names of models, instruments, paths, stations and channels have only A-Z, a-z, 0-9, `.`, `-` and `_`, and begin with a letter or a digit.
 - A serial number is unique across all models. Two instruments, stations or models can't have names that differ only in case.

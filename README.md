@@ -73,7 +73,7 @@ An exported station needs a latitude, a longitude and an elevation, and an expor
     visit 2024-09-03T08:45 FLNK note="Lightning"  # A comment
       swap L-88 L-91
 
-A log may be spread over several files, and its descriptions, calibrations and visits may come in any order. Put double quotes around a value that has spaces, an apostrophe or a double quote, and write that quote as `\"`. Outside quotes, a word that begins with `#` starts a comment.
+A log may be spread over several files, and its descriptions, calibrations and visits may come in any order. Put double quotes around a value that has spaces, an apostrophe or a double quote, and write that quote as `\"`. Outside quotes, a word that begins with `#` starts a comment. Outside quotes and comments, any white space but a plain space or a tab is a mistake, such as a pasted no-break space (U+00A0).
 
 - A model's **gain** is in output units per input unit, and is negative if it reverses polarity. A recorder's output is counts.
 - A model's **paths** each carry one signal, as a sensor's components or a recorder's inputs do. Name one as `SERIAL:PATH`, or just `SERIAL` if it's the only one. Without `paths=`, there's one, called 1.

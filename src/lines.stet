@@ -34,6 +34,7 @@ pub data Line { place: Place, keyword: Keyword, operands: List<Text>, settings: 
 const name_characters = ascii_set_where(c => c.is_letter() or c.is_digit() or c is '.' | '-' | '_')
 const blanks = ascii_set(" \t")
 const blanks_and_quotes = ascii_set(" \t\"'")
+const line_break_problem = "this line has a line break in it: end each line with LF or CR LF"
 
 // Leaves out blank lines and comments.
 pub fn split(files: [LogFile]) -> List<Line> {
@@ -75,10 +76,17 @@ fn fail_if_any(take mistakes: List<Mistake>) {
 }
 
 fn split_line(place: Place, bytes: [u8]) -> Line? {
-  text = bytes.trim().utf8() else fail place.mistake("this line isn't UTF-8")
-  if text.chars.any(c => is_line_break(c)) {
-    fail place.mistake("this line has a line break in it: end each line with LF or CR LF")
+  untrimmed = bytes.utf8() else fail place.mistake("this line isn't UTF-8")
+  if stray_space(untrimmed.trim_suffix("\r")) is some(space) {
+    code = "U+{Int(space).hex(4).upper_ascii()}"
+    if is_line_break(space) { fail place.mistake("{line_break_problem}, not {code}") }
+    fail place.mistake(
+      "{code} is only allowed in double quotes or a comment: use a plain space or a tab"
+    )
   }
+
+  text = untrimmed.trim()
+  if text.chars.any(c => is_line_break(c)) { fail place.mistake(line_break_problem) }
 
   words = split_words(place, text)
   first = try words.first()
@@ -97,6 +105,27 @@ fn split_line(place: Place, bytes: [u8]) -> Line? {
   }
 
   line
+}
+
+// Returns the first white space outside double quotes and comments that isn't a blank. It would
+// look like a gap between two words, and yet be read as part of one.
+fn stray_space(text: Str) -> Char? {
+  var is_quoted = false, previous = ' '
+  for c in text.chars {
+    if is_quoted {
+      is_quoted = c != '"' or previous == '\\'
+    } else if c == '"' {
+      is_quoted = true
+    } else if c == '#' and previous is ' ' | '\t' {
+      break
+    } else if c.is_space() and c is not ' ' | '\t' {
+      return c
+    }
+
+    previous = c
+  }
+
+  none
 }
 
 // A shell's rules won't do here, since they drop apostrophes and backslashes from what staff wrote.

@@ -155,8 +155,8 @@ test "other white space is refused by its code, wherever it's outside quotes and
     found = mistakes_in(() => _ = split(log("{text[..at]}{space}{text[at..]}\r\n")))
     if zone[at] == ' ' {
       expect found.starts_with("log:1: ") and found.contains("U+{code}")
-    } else if is_break and not (at == text.size - 1 and number < 128) {
-      // A comment may end in an ASCII line break, which hides nothing.
+    } else if is_break and not (at == text.size - 1 and code is "000C" | "000D") {
+      // A comment may end in a form feed or a CR, which hides nothing.
       expect found == "log:1: this line has a line break in it: end each line with LF or CR LF"
     } else {
       expect found == ""
