@@ -222,3 +222,16 @@ test "a date alone is refused exactly if it would jump ahead of a line above it,
 
   expect mistakes_in(() => _ = events_of(files_of(texts))) == expected.join("\n")
 }
+
+test "two files can't give one sensor different depths at the same time" {
+  visit = "visit 2025-01-01 EAST\nplace T1"
+  files = files_of(["{visit} depth=1", "{visit} azimuth=10 depth=2"])
+  expect mistakes_in(() => _ = events_of(files))
+    == "1:2: T1 is given depth=2 here, but depth=1 for the same time at 0:2"
+}
+
+test "two files may agree on a placing, and within one the later wins" {
+  visit = "visit 2025-01-01 EAST\nplace T1"
+  files = files_of(["{visit} depth=2", "{visit} azimuth=40 depth=2.0\n{visit} azimuth=12"])
+  expect events_of(files).map(event => "{event.place}") == ["0:2", "1:2", "1:4"]
+}
