@@ -235,3 +235,86 @@ test "two files may agree on a placing, and within one the later wins" {
   files = files_of(["{visit} depth=2", "{visit} azimuth=40 depth=2.0\n{visit} azimuth=12"])
   expect events_of(files).map(event => "{event.place}") == ["0:2", "1:2", "1:4"]
 }
+
+// The first two are the same visit.
+table Occasion | text: Str                               | key: Int {
+  usual        | "2025-01-01 EAST\nplace T1"             | 0
+  with_offset  | "2025-01-01T08:00+08:00 EAST\nplace T1" | 0
+  other_time   | "2024-12-31T23:59:59 EAST\nplace T1"    | 1
+  other_place  | "2025-01-01 WEST\nplace T1"             | 2
+  other_sensor | "2025-01-01 EAST\nplace T2"             | 3
+}
+
+table Amount | text: Str | number: Int {
+  zero       | "0"       | 0
+  minus_zero | "-0.0"    | 0
+  ten        | "10"      | 10
+  also_ten   | "1e1"     | 10
+  twenty     | "20"      | 20
+}
+
+data Drawn { occasion: Occasion, azimuth: Amount?, depth: Amount? }
+
+fn Drawn.written(self) -> Text {
+  azimuth = @azimuth.map(amount => " azimuth={amount.text}") else ""
+  depth = @depth.map(amount => " depth={amount.text}") else ""
+  "visit {@occasion.text}{azimuth}{depth}\n"
+}
+
+fn Drawn.contradicts(self, other: Drawn) -> Bool {
+  @occasion.key == other.occasion.key
+    and [(@azimuth, other.azimuth), (@depth, other.depth)].any(
+      pair => pair is (some(one), some(another)) and one.number != another.number
+    )
+}
+
+fn files_of_placings(drawn: [List<Drawn>]) -> List<LogFile> {
+  texts = drawn.map(rows => rows.map(row => row.written()).join(""))
+  files_of(texts + ["instrument T2 model=THREE"])
+}
+
+// The last azimuth and depth that the events give each sensor, for each station and time.
+fn outcome(events: [Event]) -> Map<(Text, Moment, Text, Text), Measure> {
+  var last = Map<(Text, Moment, Text, Text), Measure>()
+  for event in events {
+    :work(station, :place(serial, placing)) = event.action else continue
+    if placing.azimuth is some(azimuth) { last[(station, event.time, serial, "azimuth")] = azimuth }
+    if placing.depth is some(depth) { last[(station, event.time, serial, "depth")] = depth }
+  }
+
+  last
+}
+
+test "each placing that contradicts an earlier file is refused, or else their order can't matter" (
+  any_rows: [List<Drawn>; 3],
+) {
+  most = each(1, 2, 20)  // Few long files agree.
+  drawn = any_rows.map(rows => {
+    copy rows.filter(row => row.azimuth is not none or row.depth is not none).first_items(most)
+  })
+
+  // For each line that's to be refused, the lines that it may name.
+  var expected = List<(Text, List<Text>)>(), earlier = List<(Text, Drawn)>()
+  for file, rows in drawn {
+    var placed = List<(Text, Drawn)>()
+    for index, row in rows { placed.push(("{file}:{2 * index + 2}", row)) }
+    for (place, row) in placed {
+      others = earlier.filter(other => other.1.contradicts(row)).map(other => other.0)
+      if not others.is_empty() { expected.push((place, others)) }
+    }
+
+    earlier += placed
+  }
+
+  files = files_of_placings(drawn)
+  found = mistakes_in(() => _ = events_of(files))
+  expect found.lines().size == expected.size
+  for index, (place, others) in expected {
+    mistake = found.lines()[index]
+    expect mistake.starts_with("{place}: ") and others.any(other => mistake.ends_with(" {other}"))
+  }
+
+  if expected.is_empty() {
+    expect outcome(events_of(files)) == outcome(events_of(files.reversed()))
+  }
+}
