@@ -26,6 +26,7 @@ The owner has settled the earlier ones.
 - A cable joins two instruments at one station, so no chain spans stations.
 - Everything with the same time takes effect together, so wiring that's undone within a visit makes no period.
 - Visits with the same time are replayed in the order of the log, and files in the order given. So to move an instrument within a day, write its removal first, or give times of day. Two stations can't exchange instruments by a `swap` each at the same time.
+- A placing is compared with every placing for its time in the earlier files, even one that a later line of that file overrides. Files are told apart by their names on the command line.
 - Two calibrations of one path for the same time are a mistake, and so is a cable that closes a loop, leads into a sensor or leads out of a recorder.
 - A chain with several faults is reported by the first along the signal's way.
 - A log is UTF-8, and its lines end with LF or CR LF. Any other line break inside a line, such as a CR by itself, is a mistake, even in a comment. A CR that ends the file counts as a CR LF that was cut off, and gets only the warning.

@@ -94,6 +94,8 @@ A log may be spread over several files, and its descriptions, calibrations and v
 | `record CHANNEL SERIAL:PATH rate=N` | Starts a channel on a recorder's path, at N samples a second |
 | `stop CHANNEL...` | Ends channels. To change a channel's rate or path, stop it and record it again in one visit |
 
+Two placings in different files, of one sensor at one station and time, are a mistake if they give different depths or different azimuths. Within one file, the later wins.
+
 A channel has its sensor's depth and its path's dip. Its azimuth is the path's plus the sensor's, modulo 360, but always 0 for a dip of 90 or -90. With no sensor, it has depth 0 and no direction. A change in any of the three begins a period, so turning a sensor doesn't split a vertical channel.
 
 ## What's proved, and what's tested
@@ -143,7 +145,7 @@ Proved of writing files:
 
 Only tested:
 
-- Reading the log: its lines, words, numbers and times, that 1200 and 1.2e3 count as the same, and the order of lines with the same time. So is finding the mistakes that don't depend on earlier visits, such as a cable into a sensor, a swap for another kind of instrument, the placing of anything but a sensor or a date that needs a time of day.
+- Reading the log: its lines, words, numbers and times, that 1200 and 1.2e3 count as the same, and the order of lines with the same time. So is finding the mistakes that don't depend on earlier visits, such as a cable into a sensor, a swap for another kind of instrument, the placing of anything but a sensor, a date that needs a time of day or placings that disagree.
 - The warning of a file that may be cut off.
 - Reading the options, and passing `--location` on to the export.
 - Printing the files and the summary: numbers, times, problems, JSON, a station's name and coordinates, and which text goes in which file. So is that the table has one row for each period, in order, with its figures in the right columns.

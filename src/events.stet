@@ -31,13 +31,19 @@ type Subject = station(Text) | path(Link)
 // For each file, subject and day in UTC, the first line whose time is after midnight.
 type TimedLines = Map<(Text, Subject, Int), Place>
 
+// The azimuths or depths that placings have given, by station, time, sensor and setting.
+type Placed = Map<(Text, Moment, Serial, Text), List<Given>>
+
+data Given { place: Place, value: Measure }
+
 const seconds_in_day = 86_400
 
 // Returns the events in order of time. Those with the same time stay in the order of the log.
 pub fn read(log: [Line], catalog: Catalog) -> List<Event> {
   claim if succeeds { are_in_order(result) }
 
-  var events = List<Event>(), calibrated_at = Map<(Link, Moment), Place>(), timed = TimedLines()
+  var events = List<Event>(), calibrated_at = Map<(Link, Moment), Place>()
+  var timed = TimedLines(), placed = Placed()
 
   // If a visit's own line has a mistake, `visit` is none, but its steps aren't blamed for that.
   var visit: Visit? = none, file_of_visit: Text? = none
@@ -59,6 +65,10 @@ pub fn read(log: [Line], catalog: Catalog) -> List<Event> {
 
       for step in read_steps(line, catalog) {
         Visit { time, station, note } = visit else break
+        if step is :place(serial, placing) {
+          check_other_files(line, station, time, serial, placing, edit placed)
+        }
+
         events.push(Event { time, place: line.place, note, action: :work(station, step) })
       }
     }
@@ -161,6 +171,39 @@ fn read_placing(line: Line, catalog: Catalog, word: Str) -> Step {
   }
 
   :place(serial, Placing { azimuth, depth })
+}
+
+// Of two placings for one time the later wins, so between files their order would decide.
+fn check_other_files(
+  line: Line,
+  station: Str,
+  time: Moment,
+  serial: Serial,
+  placing: Placing,
+  edit placed: Placed,
+) {
+  settings: [(Str, Measure?); 2] = [("azimuth", placing.azimuth), ("depth", placing.depth)]
+  var problems = List<Text>()
+  for (name, setting) in settings {
+    value = setting else continue
+    edit earlier = placed.get_or_insert((station, time, serial, name), [])
+    file = line.place.file
+    if earlier.first_where(it => it.place.file != file and it.value != value) is some(other) {
+      problems.push(
+        "{name}={value} here, but {name}={other.value} for the same time at {other.place}"
+      )
+    }
+
+    // Any number differs from one of two, so keeping more from a file would only slow the search.
+    own = earlier.filter(it => it.place.file == file)
+    if own.size < 2 and own.all(it => it.value != value) {
+      earlier.push(Given { place: line.place, value })
+    }
+  }
+
+  if not problems.is_empty() {
+    fail line.mistake("{serial} is given {problems.join(", and ")}")
+  }
 }
 
 fn read_output(line: Line, catalog: Catalog, word: Str) -> Link {
