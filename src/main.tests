@@ -411,3 +411,35 @@ test "each file that may be cut off gets its own warning" with scenarios {
     expect run_command("check a b").stderr == "a:1: {cut_off}\nb:3: {cut_off}\n"
   })
 }
+
+test "every command refuses a date out of order, a pasted space and placings that disagree"
+    with scenarios {
+  command = each("check", "build --out o", "stationxml --network VO")
+  (log, place, named) = each(
+    ("visit 2025-01-01T10:00 RIM\nplace T-0533 depth=1\nvisit 2025-01-01 RIM", "b:3", "b:1"),
+    ("calibration 2025-01-01T10:00 L-88 gain=1\ncalibration 2025-01-01 L-88 gain=2", "b:2", "b:1"),
+    ("sensor Q input=m/s\u{a0}frequency=5 output=V gain=1", "b:1", "U+00A0"),
+    ("visit 2025-01-01 RIM\nplace T-0533 depth=2", "b:2", "a:2"),
+  )
+  with_example(() => {
+    write_file("a", "visit 2025-01-01 RIM\nplace T-0533 depth=1\n")
+    write_file("b", "{log}\n")
+    refused = run_command("{command} equipment visits a b")
+    expect refused is CommandResult { exit_code: 1, stdout: "", .. }
+    expect refused.stderr.starts_with("{place}: ") and refused.stderr.contains(named)
+    expect read_file("o/factors.csv") is none
+  })
+}
+
+test "placings that agree are exported alike in either order of their files" with scenarios {
+  with_location_files(() => {
+    write_file("first", "{recording_at("RIM", "HHN").replace("T-1:Z", "T-1:N")}\n")
+    visit = "visit 2025-01-01 RIM\nplace T-1"
+    write_file("a", "{visit} depth=2\n")
+    write_file("b", "{visit} azimuth=40 depth=2.0\n{visit} azimuth=12\n")
+    command = "stationxml --network VO equipment.txt first"
+    exported = run_command("{command} a b")
+    expect exported.stdout.contains("<Depth>2</Depth>\n        <Azimuth>12</Azimuth>")
+    expect run_command("{command} b a") == CommandResult { stdout: exported.stdout }
+  })
+}

@@ -80,7 +80,7 @@ for number in range(1, VISITS + 1):
 
 random.shuffle(entries)
 with open("log", "w") as log:
-    log.write("\n".join(entries))
+    log.write("\n".join(entries) + "\n")
 
 started = time.monotonic()
 subprocess.run([os.environ["PROGRAM"], "build", "log", "--out", "history"], check=True)
@@ -169,3 +169,14 @@ assert export_at_00("turns").stdout.count(b'<Channel code="HHZ" locationCode="00
 refused = export_at_00("turns", "both")
 assert (refused.returncode, refused.stdout) == (1, b"")
 assert refused.stderr.decode().endswith(f"would both be 00.HHZ at {time_text(VISITS + 1)}\n")
+
+# Two files place one sensor over and over for the same time, and every line of the second disagrees.
+for name in "first", "second":
+    with open(name, "w") as log:
+        log.write(f"visit {time_text(2 * VISITS + 2)} V0\n")
+        log.writelines(f"place {installed[0]} depth={depth}\n" for depth in range(VISITS))
+
+command = [os.environ["PROGRAM"], "check", "log", "first"]
+assert subprocess.run(command, capture_output=True).returncode == 0
+refused = subprocess.run(command + ["second"], capture_output=True)
+assert refused.returncode == 1 and refused.stderr.count(b"for the same time at first:") == VISITS
