@@ -27,7 +27,7 @@ The folder itself keeps its permissions, less the umask. Where they'd be lost, `
 - belongs to another user.
 - isn't of the group that a new folder would get, if it has an access list or gives its group other rights than everyone else.
 
-To share a private folder with a colleague, put the access list on a folder above it. `build` sees only the lists that `setfacl` sets on Linux. **Other kinds, such as those of macOS and NFSv4, go unnoticed and are lost,** so keep those on a folder above too.
+To share a private folder with a colleague, put the access list on a folder above it, and leave this one open. `build` sees only the lists that `setfacl` sets on Linux. **Other kinds, such as those of macOS and NFSv4, go unnoticed and are lost,** so keep those on a folder above too.
 
 The exit code is 1 for a mistake in the log, which is reported with its file and line, 2 for a wrong option or a log that can't be read, and 3 if the folder can't be written. A period with no factor is part of the history, so the code is still 0.
 
@@ -73,7 +73,7 @@ An exported station needs a latitude, a longitude and an elevation, and an expor
     visit 2024-09-03T08:45 FLNK note="Lightning"  # A comment
       swap L-88 L-91
 
-A log may be spread over several files, and its descriptions, calibrations and visits may come in any order. Put double quotes around a value that has spaces, an apostrophe or a double quote, and write that quote as `\"`. Outside quotes, a word that begins with `#` starts a comment. Outside quotes and comments, any white space but a plain space or a tab is a mistake, such as a pasted no-break space (U+00A0).
+A log may be spread over several files, and its descriptions, calibrations and visits may come in any order, but for a date alone (below). Put double quotes around a value that has spaces, an apostrophe or a double quote, and write that quote as `\"`. Outside quotes, a word that begins with `#` starts a comment. Outside quotes and comments, any white space but a plain space or a tab is a mistake, such as a pasted no-break space (U+00A0).
 
 - A model's **gain** is in output units per input unit, and is negative if it reverses polarity. A recorder's output is counts.
 - A model's **paths** each carry one signal, as a sensor's components or a recorder's inputs do. Name one as `SERIAL:PATH`, or just `SERIAL` if it's the only one. Without `paths=`, there's one, called 1.
@@ -145,7 +145,7 @@ Proved of writing files:
 
 Only tested:
 
-- Reading the log: its lines, words, numbers and times, that 1200 and 1.2e3 count as the same, and the order of lines with the same time. So is finding the mistakes that don't depend on earlier visits, such as a cable into a sensor, a swap for another kind of instrument, the placing of anything but a sensor, a date that needs a time of day or placings that disagree.
+- Reading the log: its lines, words, numbers and times, that 1200 and 1.2e3 count as the same, and the order of lines with the same time. So is finding the mistakes that don't depend on what's installed, such as a cable into a sensor, a swap for another kind of instrument, the placing of anything but a sensor, a date that needs a time of day or placings that disagree.
 - The warning of a file that may be cut off.
 - Reading the options, and passing `--location` on to the export.
 - Printing the files and the summary: numbers, times, problems, JSON, a station's name and coordinates, and which text goes in which file. So is that the table has one row for each period, in order, with its figures in the right columns.

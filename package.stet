@@ -3,7 +3,7 @@ stet 55 sha384:26ddffcae810c9e652173bd82c143449b901fbec22662ef3d37be99e9c436ea6b
 // All that this program may access. If its code needs more, stet check says what to add.
 limits src/main.stet
   // The folder above --out is opened only to see what permissions a new folder would inherit.
-  // `stet check` can't trace that path, and warns of it. test/permissions.py shows that it's allowed.
+  // `stet check` can't trace that path, and warns of it. test/permissions.py tries it.
   may read args, $--out/..
   may edit $--out
   only src/main, src/output may use files

@@ -170,7 +170,7 @@ refused = export_at_00("turns", "both")
 assert (refused.returncode, refused.stdout) == (1, b"")
 assert refused.stderr.decode().endswith(f"would both be 00.HHZ at {time_text(VISITS + 1)}\n")
 
-# Two files place one sensor over and over for the same time, and every line of the second disagrees.
+# Two files place one sensor over and over for one time, and every line of the second disagrees.
 for name in "first", "second":
     with open(name, "w") as log:
         log.write(f"visit {time_text(2 * VISITS + 2)} V0\n")
