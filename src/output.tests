@@ -87,7 +87,9 @@ fn has_last_new_file() -> Bool {
   main_host().edit_disk(disk => disk.files.any((name, _) => name.ends_with("C.json")))
 }
 
-test "a file that's saved while a build is writing its own isn't lost" with scenarios {
+// Pauses a build at each of its file operations in turn, and makes a change there. If the build was
+// still writing its files then, the change has to be kept.
+fn check_change_during_build(change: concurrent fn(), is_kept: fn() -> Bool) {
   operation = each(1..=200)
   with_earlier_build(() => {
     (_, was_writing) = sim.pause_at_file_operation(
@@ -95,34 +97,28 @@ test "a file that's saved while a build is writing its own isn't lost" with scen
       1m,
       () => run_command("build new --out o"),
       _ => {
-        write_file("o/notes.txt", "mine")
+        change()
         not has_last_new_file()
       },
     )
 
     if operation == 200 { expect was_writing is none }  // So no operation was left out.
-    if was_writing == true { expect read_file("o/notes.txt") == "mine" }
+    if was_writing == true { expect is_kept() }
   })
 }
 
-test "a folder that's made private while a build is writing stays private" with scenarios {
-  operation = each(1..=200)
-  with_earlier_build(() => {
-    (_, was_writing) = sim.pause_at_file_operation(
-      operation,
-      1m,
-      () => run_command("build new --out o"),
-      _ => {
-        file_details.chmod("o", 0o700)
-        not has_last_new_file()
-      },
-    )
+test "a file that's saved while a build is writing its own isn't lost" with scenarios {
+  check_change_during_build(
+    () => write_file("o/notes.txt", "mine"),
+    () => read_file("o/notes.txt") == "mine",
+  )
+}
 
-    if operation == 200 { expect was_writing is none }  // So no operation was left out.
-    if was_writing == true {
-      expect file_details.metadata("o", follow: false)?.mode == 0o700
-    }
-  })
+test "a folder that's made private while a build is writing stays private" with scenarios {
+  check_change_during_build(
+    () => file_details.chmod("o", 0o700),
+    () => file_details.metadata("o", follow: false)?.mode == 0o700,
+  )
 }
 
 test "whatever fails, the folder is the old one or the new one" with scenarios {
