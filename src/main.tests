@@ -18,8 +18,6 @@ const cut_off = "warning: this line has no line end, so the file may be cut off"
 
 const export_files = embed "../test/export/"
 
-const location_files = embed "../test/location/"
-
 pub fn with_files(files: [(Str, [u8])], scene: fn()) {
   scenarios.run(main, autostart: false, files: files, scene)
 }
@@ -30,8 +28,6 @@ pub fn with_example(scene: fn()) {
 }
 
 pub fn with_export_files(scene: fn()) { with_files(export_files, scene) }
-
-pub fn with_location_files(scene: fn()) { with_files(location_files, scene) }
 
 pub fn run_on_visits(command: Str, text: Str) -> CommandResult {
   write_file("visits.txt", "{text}\n")
@@ -53,7 +49,7 @@ test "check counts the periods that placings begin, and refuses one at another s
     with scenarios {
   with_export_files(() => {
     expect run_command("check equipment.txt placings.txt") == CommandResult {
-      stdout: "3 stations, 6 instruments, 14 periods, 0 with no conversion factor\n",
+      stdout: "3 stations, 7 instruments, 14 periods, 0 with no conversion factor\n",
     }
 
     elsewhere = "visit 2023-01-01 RIM\ninstall T-1\nvisit 2023-02-01 FLNK\nplace T-1 azimuth=10"

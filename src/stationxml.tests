@@ -1,6 +1,6 @@
 // These tests run `stationxml` on a simulated machine.
 import server/scenarios { CommandResult, read_file, run_command, write_file }
-import ./main { recording_at, run_on_visits, with_export_files, with_location_files }
+import ./main { recording_at, run_on_visits, with_export_files }
 
 test "stationxml prints the document" with scenarios {
   name = each("turned", "faulty", "unrecorded")
@@ -12,7 +12,7 @@ test "stationxml prints the document" with scenarios {
 }
 
 test "placings that agree are exported alike in either order of their files" with scenarios {
-  with_location_files(() => {
+  with_export_files(() => {
     write_file("first", "{recording_at("RIM", "HHN").replace("T-1:Z", "T-1:N")}\n")
     visit = "visit 2025-01-01 RIM\nplace T-1"
     write_file("a", "{visit} depth=2\n")
@@ -64,7 +64,7 @@ test "a network's code is one to eight capital letters or digits" with scenarios
 }
 
 test "a location is one to eight capital letters or digits, and is kept as written" with scenarios {
-  with_location_files(() => {
+  with_export_files(() => {
     command = "stationxml equipment.txt single.txt --network VO"
     for location in ["0", "00", "ABCXYZ09"] {
       expect run_command("{command} --location {location}").stdout
@@ -81,7 +81,7 @@ test "a location is one to eight capital letters or digits, and is kept as writt
 }
 
 test "only stationxml takes --location, and its help describes it" with scenarios {
-  with_location_files(() => {
+  with_export_files(() => {
     expect run_command("stationxml --help").stdout.contains("--location LOCATION")
     for command in ["check", "build --out o"] {
       expect run_command("{command} equipment.txt single.txt --location 00")
@@ -92,7 +92,7 @@ test "only stationxml takes --location, and its help describes it" with scenario
 
 test "--location is given to the channels that have none, and to no others" with scenarios {
   (name, location) = each(("swapped", "00"), ("mixed", "00"), ("single", "SURFACE1"))
-  with_location_files(() => {
+  with_export_files(() => {
     stdout = read_file("{name}.xml") else panic("each log has its document")
     command = "stationxml equipment.txt {name}.txt --network VO"
     expect run_command("{command} --location {location}") == CommandResult { stdout }
@@ -113,7 +113,7 @@ test "what the export refuses, it refuses with --location too" with scenarios {
 }
 
 test "--location can't make one channel of two that are recorded at once" with scenarios {
-  with_location_files(() => {
+  with_export_files(() => {
     log = "{recording_at("RIM", "HHZ")}\nvisit 2023-02-01 RIM\nrecord 00.HHZ D-1:2 rate=100"
     problem = "channels HHZ and 00.HHZ at RIM would both be 00.HHZ at 2023-02-01T00:00:00Z"
     expect run_on_visits("stationxml --network VO --location 00", log)
@@ -135,7 +135,7 @@ test "two names for one channel are exported if they take turns, or are at two s
         record 00.HHZ D-2:1 rate=100
       """,
   )
-  with_location_files(() => {
+  with_export_files(() => {
     log = "{recording_at("RIM", "HHZ")}\n{later}"
     plain = run_on_visits("stationxml --network VO", log).stdout
     stdout = plain.replace(`locationCode=""`, `locationCode="00"`)

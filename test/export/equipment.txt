@@ -9,6 +9,7 @@ instrument M-1 model=MIC
 instrument P-9 model=PRE-MV
 instrument P-3 model=PRE30
 instrument D-1 model=DL24
+instrument D-2 model=DL24
 station RIM name="Rim <east> & vault" latitude=-8.3421 longitude=115.5072 elevation=2890.1
 station FLNK latitude=-8.3105 longitude=115.4988 elevation=1410
 station CAMP

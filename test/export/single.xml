@@ -6,14 +6,14 @@
     <Station code="RIM" startDate="2023-03-14T09:30:00Z">
       <Latitude>-8.3421</Latitude>
       <Longitude>115.5072</Longitude>
-      <Elevation>2890</Elevation>
+      <Elevation>2890.1</Elevation>
       <Site>
-        <Name>Crater rim</Name>
+        <Name>Rim &lt;east&gt; &amp; vault</Name>
       </Site>
       <Channel code="HHZ" locationCode="SURFACE1" startDate="2023-03-14T09:30:00Z">
         <Latitude>-8.3421</Latitude>
         <Longitude>115.5072</Longitude>
-        <Elevation>2890</Elevation>
+        <Elevation>2890.1</Elevation>
         <Depth>0</Depth>
         <Azimuth>0</Azimuth>
         <Dip>-90</Dip>
