@@ -1,4 +1,4 @@
-fn measure(text: Str) -> Measure { Measure.read(text) else panic("{text} is a number") }
+import ./helpers { measure }
 
 test "a turn is added to an axis's azimuth, exactly and modulo 360, unless the axis is vertical" {
   (azimuth, dip, turn, expected) = each(

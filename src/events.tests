@@ -44,8 +44,8 @@ test "a step belongs to the visit just above it, in the same file" {
   expect mistakes("install S1") == "log:1: {message}"
   expect mistakes("visit 2024-01-01 EAST\nstation NEW\ninstall S1") == "log:3: {message}"
 
-  next_file = LogFile { name: "next", contents: copy "install S1".bytes }
-  expect mistakes_in(() => _ = events_of(described_log("visit 2024-01-01 EAST") + [next_file]))
+  next_file = log("install S1", "next")
+  expect mistakes_in(() => _ = events_of(described_log("visit 2024-01-01 EAST") + next_file))
     == "next:1: {message}"
 }
 
@@ -147,12 +147,8 @@ test "in any other case, a date means midnight" {
     calibration 2025-03-01T10:00 T1:Z gain=1100
     calibration 2025-03-01 T1:N gain=1100 note="Another path"
     """)
-  other = LogFile {
-    name: "other",
-    contents: copy "visit 2025-01-01 EAST\nplace T1 azimuth=10".bytes,
-  }
-
-  expect events_of(day + [other]).map(event => "{event.place}").join(" ")
+  other = log("visit 2025-01-01 EAST\nplace T1 azimuth=10", "other")
+  expect events_of(day + other).map(event => "{event.place}").join(" ")
     == "log:2 log:7 other:2 log:4 log:9 log:11 log:13 log:12"
 }
 
@@ -185,10 +181,7 @@ table Topic | keyword: Str  | rest: Str {
 
 fn files_of(texts: [Text]) -> List<LogFile> {
   var files = described_log("")
-  for number, text in texts {
-    files.push(LogFile { name: "{number}", contents: copy text.bytes })
-  }
-
+  for number, text in texts { files += log(text, "{number}") }
   files
 }
 

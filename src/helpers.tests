@@ -1,6 +1,12 @@
 import ./lines { LogFile, Mistakes }
+import ./measures { Measure }
 
-pub fn log(text: Str) -> List<LogFile> { [LogFile { name: "log", contents: copy text.bytes }] }
+pub fn measure(text: Str) -> Measure { Measure.read(text) else panic("{text} is a number") }
+
+// A log of one file. Join several with `+`.
+pub fn log(text: Str, name: Str = "log") -> List<LogFile> {
+  [LogFile { name, contents: copy text.bytes }]
+}
 
 // Returns the mistakes that the work fails with, one on each line.
 pub fn mistakes_in(work: fn() fails Mistakes) -> Text {
@@ -31,6 +37,4 @@ pub const descriptions = """
   station WEST latitude=1 longitude=2 elevation=100.1
   """
 
-pub fn described_log(text: Str) -> List<LogFile> {
-  [LogFile { name: "descriptions", contents: copy descriptions.bytes }] + log(text)
-}
+pub fn described_log(text: Str) -> List<LogFile> { log(descriptions, "descriptions") + log(text) }

@@ -1,6 +1,5 @@
+import ./helpers { measure }
 import ./numbers { Number }
-
-fn measure(text: Str) -> Measure { Measure.read(text) else panic("{text} is a number") }
 
 test "a measure is the same however it's written or worked out" {
   expect measure("12.0") == Measure.whole(12) and measure("1.2e1") == Measure.whole(12)
