@@ -34,6 +34,21 @@ test "a station's file has its channels in order, and each period's stages" {
   expect written == "{json.pretty(expected.join(""))}\n"
 }
 
+test "a station's file spells a coordinate as JSON spells a float, and keeps the sign of a zero" {
+  (written, spelled) = each(
+    ("0.00001", "0.00001"),
+    ("1e-7", "1e-7"),
+    ("-0.0", "-0.0"),
+    ("-1e-999", "-0.0"),
+    ("+.50", "0.5"),
+    ("5.0", "5"),
+  )
+  key = each("latitude", "longitude", "elevation")
+  found = history.read(described_log("station RIM {key}={written}"))
+  expect station_json(found.catalog.stations["RIM"], found.timelines["RIM"])
+    .contains("\"{key}\": {spelled},\n")
+}
+
 test "a period has its azimuth and dip if it has them, and its depth unless that's 0" {
   (sensor, placing, expected) = each(
     ("T1:N", "T1 depth=0", `"azimuth":0,"dip":0,`),

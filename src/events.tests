@@ -49,6 +49,17 @@ test "a step belongs to the visit just above it, in the same file" {
     == "next:1: {message}"
 }
 
+test "if only a visit's own line is commented out, its steps belong to the visit above" {
+  [first, second] = events_of(described_log("""
+    visit 2025-01-01 EAST
+      stop A
+    # visit 2025-06-01 WEST
+      stop B
+    """))
+    else panic("there are two steps")
+  expect second.time == first.time and second.action == :work("EAST", :stop("B"))
+}
+
 test "a faulty visit's steps are only blamed for their own mistakes" {
   expect mistakes("visit 2024-01-01 NORTH\ninstall S1\ninstall S9")
     == "log:1: no station NORTH is described\nlog:3: no instrument S9 is described"
@@ -219,6 +230,16 @@ test "a date alone is refused exactly if it would jump ahead of a line above it,
 test "two files can't give one sensor different depths at the same time" {
   visit = "visit 2025-01-01 EAST\nplace T1"
   files = files_of(["{visit} depth=1", "{visit} azimuth=10 depth=2"])
+  expect mistakes_in(() => _ = events_of(files))
+    == "1:2: T1 is given depth=2 here, but depth=1 for the same time at 0:2"
+}
+
+test "a placing is compared even with one that its own file overrides" {
+  files = files_of([
+    "visit 2025-01-01 EAST\nplace T1 depth=1\nplace T1 depth=2",
+    "visit 2025-01-01T08:00+08:00 EAST\nplace T1 depth=2",
+  ])
+
   expect mistakes_in(() => _ = events_of(files))
     == "1:2: T1 is given depth=2 here, but depth=1 for the same time at 0:2"
 }

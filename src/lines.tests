@@ -136,6 +136,30 @@ test "a no-break space is a mistake, except in quotes or a comment" {
   expect allowed[0].settings["name"] == "Vent\u{a0}3" and allowed[1].settings["frequency"] == "5"
 }
 
+test "other white space is reported before any other mistake in its line" {
+  text = each(
+    `station VENT name="6\" pipe` + "\u{a0}#3\"\u{2009}latitude=1",
+    "station VENT name=Pu'u\u{2009}latitude=1",
+    "station VENT name=a\"\u{a0}\"b\u{2009}",
+    "station VENT name=\"a\"#\u{2009}",
+    "station VENT name=\"a\rb\"\u{2009}",
+  )
+  expect mistakes_in(() => _ = split(log(text)))
+    == "log:1: U+2009 is only allowed in double quotes or a comment: use a plain space or a tab"
+}
+
+test "a line break is named by its code only outside quotes and comments" {
+  problem = "this line has a line break in it: end each line with LF or CR LF"
+  (text, message) = each(
+    ("stop A\rstop B", "{problem}, not U+000D"),
+    ("stop A\r\r\n", "{problem}, not U+000D"),
+    ("stop A's # Ash\rstop B", problem),
+    ("visit note=\"open\rstop B", problem),
+    ("visit note=\"open\r\r\n", "a quote isn't closed, or the closing one follows a backslash"),
+  )
+  expect mistakes_in(() => _ = split(log(text))) == "log:1: {message}"
+}
+
 // Unicode's White_Space, but for a plain space, a tab and LF.
 const other_spaces: List<Text> = [
   "000B", "000C", "000D", "0085", "00A0", "1680", "2000", "2001", "2002", "2003", "2004", "2005",

@@ -5,7 +5,9 @@ import server/scenarios {
   CommandResult, check_all_or_nothing, check_concurrent, main_host, read_file, run_command,
   write_file,
 }
-import ./main { equipment, example_summary, with_example, with_files }
+import ./main {
+  equipment, example_summary, run_on_visits, with_example, with_export_files, with_files,
+}
 
 fn with_earlier_build(scene: fn()) {
   files = [("old", "station A\nstation B".bytes), ("new", "station B name=New\nstation C".bytes)]
@@ -23,6 +25,52 @@ test "build writes the stations, the factors and the instruments" with scenarios
       and factors.contains("\nRIM,HHZ,2024-01-08T14:00:00Z,,100,m/s,480000000,2.08333333333e-9,\n")
     expect read_file("o/stations/FLNK.json") is some(station) and station.contains("North flank")
     expect read_file("o/instruments/P-3.txt") is some(amplifier) and amplifier.contains("Lightning")
+  })
+}
+
+fn files_in(folder: Path) -> List<Text> {
+  io.walk(folder, _ => true).filter(it => it.stat.kind == :file).map(it => it.name).sorted()
+}
+
+test "the folder has the table, the build's list, and a file for each station and instrument"
+    with scenarios {
+  with_export_files(() => {
+    built = run_on_visits(
+      "build --out o",
+      """
+        visit 2023-03-14T09:30 RIM
+          install T-1 D-1
+          plug T-1:Z D-1:1
+          record HHZ D-1:1 rate=100
+        visit 2023-06-02 RIM
+          install M-1
+          plug M-1 D-1:4
+          record BDF D-1:4 rate=50
+        visit 2024-09-03T16:45+08:00 RIM note="Lightning"
+          remove T-1
+          stop BDF
+        """,
+    )
+    stdout = """
+      RIM BDF 2023-06-02T00:00:00Z to 2024-09-03T08:45:00Z: mismatched units: M-1:1 gives mV but D-1:4 takes V
+      RIM HHZ since 2024-09-03T08:45:00Z: missing link: nothing is plugged into D-1:1
+      3 stations, 7 instruments, 3 periods, 2 with no conversion factor
+
+      """
+    expect built == CommandResult { stdout }
+
+    always_there: List<Text> = [".stationlog-files", "factors.csv"]
+    expect files_in("o")
+      == always_there
+        + ["D-1", "D-2", "M-1", "P-3", "P-9", "T-1", "T-2"].map(it => "instruments/{it}.txt")
+        + ["CAMP", "FLNK", "RIM"].map(it => "stations/{it}.json")
+
+    write_file("camp.txt", "station CAMP\n")
+    expect run_command("build camp.txt --out o") == CommandResult {
+      stdout: "1 station, 0 instruments, 0 periods, 0 with no conversion factor\n",
+    }
+
+    expect files_in("o") == always_there + ["stations/CAMP.json"]
   })
 }
 
@@ -61,10 +109,13 @@ test "a folder that holds someone's own file isn't replaced" with scenarios {
 
 test "a folder that no build wrote isn't replaced, even if its files have a build's names"
     with scenarios {
+  name = each("factors.csv", "notes.txt")
   with_example(() => {
-    write_file("o/factors.csv", "mine")
-    expect run_command("build equipment --out o").exit_code == 3
-    expect read_file("o/factors.csv") == "mine"
+    write_file("o/{name}", "mine")
+    refused = run_command("build equipment --out o")
+    expect refused is CommandResult { exit_code: 3, stdout: "", .. }
+    expect refused.stderr.contains(name)
+    expect read_file("o/{name}") == "mine"
   })
 }
 

@@ -3,7 +3,7 @@ import server/scenarios { CommandResult, read_file, run_command, write_file }
 import ./main { recording_at, run_on_visits, with_export_files }
 
 test "stationxml prints the document" with scenarios {
-  name = each("turned", "faulty", "unrecorded")
+  name = each("turned", "faulty", "unrecorded", "equator")
   with_export_files(() => {
     stdout = read_file("{name}.xml") else panic("each log has its document")
     expect run_command("stationxml equipment.txt {name}.txt --network VO")

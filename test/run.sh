@@ -19,6 +19,16 @@ code=0
 test "$code" = 1
 grep -qF 'visits.txt:1: no station RIM is described' errors
 
+# Output that can't be written gives 101. By then, a build has saved its folder.
+if test -c /dev/full; then
+  for command in check 'build --out unseen' 'stationxml --network VO'; do
+    code=0
+    "$PROGRAM" $command "$example/equipment.txt" "$example/visits.txt" > /dev/full 2> errors || code=$?
+    test "$code" = 101
+  done
+  diff -r first unseen
+fi
+
 # Someone's own link or file is left alone, even where a build once had something of that name.
 refused() {
   code=0
