@@ -1,5 +1,6 @@
 // The dated part of a log: calibrations, and the steps of each visit.
 import ./catalog { Catalog }
+import ./conflicts { EarlierLines }
 import ./directions { Azimuth }
 import ./equipment { Link, Serial }
 import ./lines { Line, Place }
@@ -24,51 +25,39 @@ pub type Action = calibrate(Link, gain: Number) | work(station: Text, Step)
 
 pub data Event { time: Moment, place: Place, note: Text?, action: Action }
 
-data Visit { time: Moment, station: Text, note: Text? }
+pub data Visit { time: Moment, station: Text, note: Text? }
 
-type Subject = station(Text) | path(Link)
+data Calibration { time: Moment, link: Link, gain: Number, note: Text? }
 
-// For each file, subject and day in UTC, the first line whose time is after midnight.
-type TimedLines = Map<(Text, Subject, Int), Place>
-
-// The azimuths or depths that placings have given, by station, time, sensor and setting.
-type Placed = Map<(Text, Moment, Serial, Text), List<Given>>
-
-data Given { place: Place, value: Measure }
-
-const seconds_in_day = 86_400
+// The visit that a step would belong to, if it came next and were in the same file.
+type OpenVisit = closed | open(file: Text, Visit) | faulty(file: Text)
 
 // Returns the events in order of time. Those with the same time stay in the order of the log.
 pub fn read(log: [Line], catalog: Catalog) -> List<Event> {
   claim if succeeds { are_in_order(result) }
 
-  var events = List<Event>(), calibrated_at = Map<(Link, Moment), Place>()
-  var timed = TimedLines(), placed = Placed()
-
-  // If a visit's own line has a mistake, `visit` is none, but its steps aren't blamed for that.
-  var visit: Visit? = none, file_of_visit: Text? = none
+  var events = List<Event>(), earlier = EarlierLines.new(), open_visit = OpenVisit.closed
   lines.read_each(log, line => match line.keyword {
-    :sensor | :amplifier | :recorder | :instrument | :station => file_of_visit = none
+    :sensor | :amplifier | :recorder | :instrument | :station => open_visit = :closed
     :calibration => {
-      file_of_visit = none
-      events.push(read_calibration(line, catalog, edit calibrated_at, edit timed))
+      open_visit = :closed
+      Calibration { time, link, gain, note } = read_calibration(line, catalog)
+      earlier.add_calibration(line, time, link)
+      events.push(Event { time, place: line.place, note, action: :calibrate(link, gain) })
     }
     :visit => {
-      file_of_visit = line.place.file
-      visit = none
-      visit = read_visit(line, catalog, edit timed)
+      open_visit = :faulty(line.place.file)  // It stays so if either of the next two calls fails.
+      visit = read_visit(line, catalog)
+      earlier.add_visit(line, visit)
+      open_visit = :open(line.place.file, visit)
     }
     :install | :remove | :swap | :place | :plug | :unplug | :record | :stop => {
-      if file_of_visit != line.place.file {
-        fail line.mistake("{line.keyword.name} has to follow a visit, or another of its steps")
-      }
-
+      found = open_visit.visit_of(line)
       for step in read_steps(line, catalog) {
-        Visit { time, station, note } = visit else break
-        if step is :place(serial, placing) {
-          check_other_files(line, station, time, serial, placing, edit placed)
-        }
+        visit = found else break
+        if step is :place(serial, placing) { earlier.add_placing(line, visit, serial, placing) }
 
+        Visit { time, station, note } = visit
         events.push(Event { time, place: line.place, note, action: :work(station, step) })
       }
     }
@@ -84,51 +73,31 @@ pub spec fn are_in_order(events: [Event]) -> Bool {
   }
 }
 
-fn read_calibration(
-  line: Line,
-  catalog: Catalog,
-  edit calibrated_at: Map<(Link, Moment), Place>,
-  edit timed: TimedLines,
-) -> Event {
+// Returns none if the visit's own line has a mistake, which its steps aren't blamed for.
+fn OpenVisit.visit_of(self, step: Line) -> read Visit? {
+  match self {
+    :open(file, visit) if file == step.place.file => visit
+    :faulty(file) if file == step.place.file => none
+    else => fail step.mistake("{step.keyword.name} has to follow a visit, or another of its steps")
+  }
+}
+
+fn read_calibration(line: Line, catalog: Catalog) -> Calibration {
   [time_word, link_word] = line.operands else fail line.misuse()
-  time = line.time(time_word)
-  link = catalog.link(line, link_word)
-  action = Action.calibrate(link, line.number("gain"))
-  if calibrated_at.get((link, time)) is some(place) {
-    fail line.mistake("{link} already has a calibration for this time, at {place}")
+  Calibration {
+    time: line.time(time_word),
+    link: catalog.link(line, link_word),
+    gain: line.number("gain"),
+    note: line.settings.get("note"),
   }
-
-  check_order_in_day(line, time_word, time, :path(link), edit timed)
-  calibrated_at[(link, time)] = line.place
-  Event { time, place: line.place, note: line.settings.get("note"), action }
 }
 
-fn read_visit(line: Line, catalog: Catalog, edit timed: TimedLines) -> Visit {
+fn read_visit(line: Line, catalog: Catalog) -> Visit {
   [time_word, station_word] = line.operands else fail line.misuse()
-  time = line.time(time_word)
-  station = catalog.station_code(line, station_word)
-  check_order_in_day(line, time_word, time, :station(station), edit timed)
-  Visit { time, station, note: line.settings.get("note") }
-}
-
-// A date alone means midnight, so it would be replayed before a timed line that's written above it.
-fn check_order_in_day(
-  line: Line,
-  time_word: Str,
-  time: Moment,
-  take subject: Subject,
-  edit timed: TimedLines,
-) {
-  key = (line.place.file, subject, time.seconds().floor_div(seconds_in_day))
-  first = timed.get(key) else {
-    if time.seconds() % seconds_in_day != 0 { timed[key] = line.place }
-    return
-  }
-
-  // The timed line can be further down if the file is given twice.
-  if not time_word.has('T') and first.line < line.place.line {
-    problem = "a date alone means midnight, which is before the {line.keyword.name} at {first}"
-    fail line.mistake("{problem}, so give this one a time of day")
+  Visit {
+    time: line.time(time_word),
+    station: catalog.station_code(line, station_word),
+    note: line.settings.get("note"),
   }
 }
 
@@ -171,39 +140,6 @@ fn read_placing(line: Line, catalog: Catalog, word: Str) -> Step {
   }
 
   :place(serial, Placing { azimuth, depth })
-}
-
-// Of two placings for one time the later wins, so between files their order would decide.
-fn check_other_files(
-  line: Line,
-  station: Str,
-  time: Moment,
-  serial: Serial,
-  placing: Placing,
-  edit placed: Placed,
-) {
-  settings: [(Str, Measure?); 2] = [("azimuth", placing.azimuth), ("depth", placing.depth)]
-  var problems = List<Text>()
-  for (name, setting) in settings {
-    value = setting else continue
-    edit earlier = placed.get_or_insert((station, time, serial, name), [])
-    file = line.place.file
-    if earlier.first_where(it => it.place.file != file and it.value != value) is some(other) {
-      problems.push(
-        "{name}={value} here, but {name}={other.value} for the same time at {other.place}"
-      )
-    }
-
-    // Any number differs from one of two, so keeping more from a file would only slow the search.
-    own = earlier.filter(it => it.place.file == file)
-    if own.size < 2 and own.all(it => it.value != value) {
-      earlier.push(Given { place: line.place, value })
-    }
-  }
-
-  if not problems.is_empty() {
-    fail line.mistake("{serial} is given {problems.join(", and ")}")
-  }
 }
 
 fn read_output(line: Line, catalog: Catalog, word: Str) -> Link {
