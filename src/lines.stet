@@ -1,9 +1,9 @@
 // Splits a log into lines such as `record HHZ Q1:1 rate=100`, and reads the values in them.
-import scan { Scanner }
 import time
 import ./directions { Azimuth }
 import ./measures { Measure }
 import ./numbers { Number }
+import ./words
 
 pub data LogFile { name: Text, contents: List<u8> }
 pub data Place { file: Text, line: Int }
@@ -32,9 +32,6 @@ pub table Keyword | usage: Str {
 pub data Line { place: Place, keyword: Keyword, operands: List<Text>, settings: Map<Text, Text> }
 
 const name_characters = ascii_set_where(c => c.is_letter() or c.is_digit() or c is '.' | '-' | '_')
-const blanks = ascii_set(" \t")
-const blanks_and_quotes = ascii_set(" \t\"'")
-const line_break_problem = "this line has a line break in it: end each line with LF or CR LF"
 
 // Leaves out blank lines and comments.
 pub fn split(files: [LogFile]) -> List<Line> {
@@ -76,24 +73,13 @@ fn fail_if_any(take mistakes: List<Mistake>) {
 }
 
 fn split_line(place: Place, bytes: [u8]) -> Line? {
-  untrimmed = bytes.utf8() else fail place.mistake("this line isn't UTF-8")
-  if stray_space(untrimmed.trim_suffix("\r")) is some(space) {
-    code = "U+{Int(space).hex(4).upper_ascii()}"
-    if is_line_break(space) { fail place.mistake("{line_break_problem}, not {code}") }
-    fail place.mistake(
-      "{code} is only allowed in double quotes or a comment: use a plain space or a tab"
-    )
-  }
-
-  text = untrimmed.trim()
-  if text.chars.any(c => is_line_break(c)) { fail place.mistake(line_break_problem) }
-
-  words = split_words(place, text)
-  first = try words.first()
+  text = bytes.utf8() else fail place.mistake("this line isn't UTF-8")
+  found = words.split(text.trim_suffix("\r")) catch e { fail place.mistake(e.message) }
+  first = try found.first()
   keyword = Keyword.from_name(first) else fail place.mistake("a line can't begin with {first}")
 
   var line = Line { place, keyword, operands: [], settings: Map() }
-  for word in words[1..] {
+  for word in found[1..] {
     (key, some(value)) = word.cut('=') else {
       line.operands.push(word)
       continue
@@ -105,72 +91,6 @@ fn split_line(place: Place, bytes: [u8]) -> Line? {
   }
 
   line
-}
-
-// Returns the first white space outside double quotes and comments that isn't a blank. It would
-// look like a gap between two words, and yet be read as part of one.
-fn stray_space(text: Str) -> Char? {
-  var is_quoted = false, previous = ' '
-  for c in text.chars {
-    if is_quoted {
-      is_quoted = c != '"' or previous == '\\'
-    } else if c == '"' {
-      is_quoted = true
-    } else if c == '#' and previous is ' ' | '\t' {
-      break
-    } else if c.is_space() and c is not ' ' | '\t' {
-      return c
-    }
-
-    previous = c
-  }
-
-  none
-}
-
-// A shell's rules won't do here, since they drop apostrophes and backslashes from what staff wrote.
-fn split_words(place: Place, text: Str) -> List<Text> {
-  var scanner = scan.new(text), words = List<Text>()
-  while scanner.peek_byte() is some(next) and next != '#' {
-    words.push(read_word(place, edit scanner))
-    scanner.skip_while(blanks)
-  }
-
-  words
-}
-
-fn read_word(place: Place, edit scanner: Scanner) -> Text {
-  var word: Text = scanner.eat_until_one_of(blanks_and_quotes)
-  if scanner.eat("'") {
-    fail place.mistake("put double quotes around a value that has an apostrophe")
-  }
-
-  is_before_value = word.is_empty() or word.find('=') == word.size - 1
-  if is_before_value and scanner.eat(`"`) { word.add(read_quoted(place, edit scanner)) }
-  if scanner.peek_byte() is some(next) and not blanks.has(next) {
-    fail place.mistake(`double quotes go around a whole value, and one inside it is written \"`)
-  }
-
-  word
-}
-
-// Reads what follows an opening quote, up to and including the closing one.
-fn read_quoted(place: Place, edit scanner: Scanner) -> Text {
-  var value = ""
-  loop {
-    piece = scanner.eat_until('"')
-    if not scanner.eat(`"`) {
-      fail place.mistake("a quote isn't closed, or the closing one follows a backslash")
-    }
-
-    before_escape = piece.strip_suffix(`\`) else return value + piece
-    value.add("{before_escape}\"")
-  }
-}
-
-// An editor may show what follows one of these as a new line, which a comment would then hide.
-fn is_line_break(c: Char) -> Bool {
-  c is '\r' | '\u{b}' | '\u{c}' | '\u{85}' | '\u{2028}' | '\u{2029}'
 }
 
 fn Keyword.takes(self, key: Str) -> Bool {
