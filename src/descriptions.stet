@@ -5,10 +5,10 @@ import ./catalog { Station }
 import ./chain { Fault, Stage }
 import ./equipment { Kind }
 import ./history { History }
-import ./lines { time_text }
 import ./measures
 import ./numbers { LongNumber }
 import ./timeline { Period, Setup, Timeline }
+import ./times { time_text }
 
 data StationEntry {
   station: Text,

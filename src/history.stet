@@ -8,6 +8,7 @@ import ./lines { LogFile, Mistakes }
 import ./network { Network, affects_one_station }
 import ./numbers { Number }
 import ./timeline { Period, Setup, Timeline }
+import ./times { time_text }
 
 // By station, and then by channel.
 type Timelines = Map<Text, Map<Text, Timeline>>
@@ -80,7 +81,7 @@ fn replay(take dated: List<Event>, take described: Catalog) -> History {
     }
 
     network.apply(event.action, described) catch refusal {
-      fail Mistakes { list: [event.place.mistake("{refusal} ({lines.time_text(event.time)})")] }
+      fail Mistakes { list: [event.place.mistake("{refusal} ({time_text(event.time)})")] }
     }
 
     proof affects_one_station(networks[at], event.action, network, described)

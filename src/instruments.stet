@@ -3,10 +3,10 @@ import unicode
 import ./equipment { Model, Serial }
 import ./events { Event }
 import ./history { History, has_its_instruments }
-import ./lines { time_text }
 import ./network { Network, moves_are_possible }
 import ./numbers { Number }
 import ./timeline { Period }
+import ./times { time_text }
 
 // What's known of one instrument. The lists hold the rows of its two tables.
 pub type Record { station: Text? = none, events: List<List<Text>> = [], duties: List<Duty> = [] }

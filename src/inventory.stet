@@ -2,9 +2,9 @@
 import ./catalog { Catalog, Station }
 import ./descriptions { PeriodEntry }
 import ./history { History }
-import ./lines { time_text }
 import ./measures { Measure }
 import ./timeline { Period, Timeline }
+import ./times { time_text }
 
 const code_characters = ascii_set_where(c => c is 'A'..='Z' | '0'..='9')
 

@@ -1,8 +1,8 @@
 // Splits a log into lines such as `record HHZ Q1:1 rate=100`, and reads the values in them.
-import time
 import ./directions { Azimuth }
 import ./measures { Measure }
 import ./numbers { Number }
+import ./times
 import ./words
 
 pub data LogFile { name: Text, contents: List<u8> }
@@ -138,21 +138,8 @@ pub fn Line.name(self, word: Str) -> Text {
 }
 
 pub fn Line.time(self, word: Str) -> Moment {
-  read_time(word) else fail @mistake("{word} isn't a time such as 2024-03-09 or 2024-03-09T14:30")
+  times.read(word) else fail @mistake("{word} isn't a time such as 2024-03-09 or 2024-03-09T14:30")
 }
-
-// Reads a date, which may be followed by a time of day to the minute or second, and then an offset.
-fn read_time(text: Str) -> Moment? {
-  (date, some(rest)) = text.cut('T') else return time.Date.parse(text)?.start_of_day()
-  clock = rest[..rest.bytes.find_where(c => c is 'Z' | '+' | '-') else rest.size]
-  if clock.size is not 5 | 8 { return none }
-
-  seconds = if clock.size == 5 { ":00" } else { "" }
-  offset = if clock == rest { "Z" } else { rest[clock.size..] }
-  time.parse("{date}T{clock}{seconds}{offset}")
-}
-
-pub fn time_text(moment: Moment) -> Text { "{time.Timestamp.of(moment)}" }
 
 pub Place is Shown {
   fn text(self) -> Text { "{@file}:{@line}" }

@@ -1,4 +1,5 @@
 import ./helpers { log, mistakes_in }
+import ./times { time_text }
 
 fn any_line() -> Line { split(log("stop HHZ"))[0] }
 

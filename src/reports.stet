@@ -1,8 +1,8 @@
 // The text that's written about a history.
 import ./chain
 import ./history { History }
-import ./lines { time_text }
 import ./timeline { Period }
+import ./times { time_text }
 
 // Lists the periods that have no conversion factor, and then the totals.
 pub fn summary(history: History) -> List<Text> {

@@ -2,8 +2,8 @@
 import ./descriptions { StageEntry }
 import ./equipment { Kind }
 import ./inventory { Code, ExportedChannel, ExportedPeriod, ExportedStation, Inventory, Position }
-import ./lines { time_text }
 import ./measures { Measure }
+import ./times { time_text }
 import ./xml_writer { Attribute, Writer }
 
 pub fn document(exported: Inventory, network: Code) -> Text {
