@@ -4,7 +4,16 @@ import ./equipment { Kind, Link, Model, Serial }
 import ./lines { Line, Mistake, Place }
 import ./measures { Measure }
 
-pub data Station { code: Text, name: Text?, latitude: F64?, longitude: F64?, elevation: F64? }
+pub data Station {
+  code: Text,
+  name: Text?,
+  latitude: Coordinate?,
+  longitude: Coordinate?,
+  elevation: Coordinate?,
+}
+
+// `written` is the log's text, which only the station's file needs: it tells -0 from 0.
+pub data Coordinate { value: Measure, written: Text }
 
 pub type Catalog {
   models: Map<Text, Model> = Map(),
@@ -17,6 +26,9 @@ pub type Catalog {
 }
 
 type Category = model | instrument | station
+
+const max_latitude = Measure.whole(90)
+const max_longitude = Measure.whole(180)
 
 // Descriptions may come in any order, and in any file.
 pub fn read(log: [Line]) -> Catalog {
@@ -118,8 +130,8 @@ fn Catalog.add_station(edit self, line: Line) {
   @stations[code] = Station {
     code,
     name: line.settings.get("name"),
-    latitude: degrees(line, "latitude", 90.0),
-    longitude: degrees(line, "longitude", 180.0),
+    latitude: degrees(line, "latitude", max_latitude),
+    longitude: degrees(line, "longitude", max_longitude),
     elevation: coordinate(line, "elevation"),
   }
 }
@@ -136,14 +148,13 @@ fn Catalog.new_name(edit self, line: Line, category: Category) -> Text {
   name
 }
 
-fn coordinate(line: Line, key: Str) -> F64? {
-  text = try line.settings.get(key)
-  text.to_float() else fail line.mistake("{key}={text} isn't a number")
+fn coordinate(line: Line, key: Str) -> Coordinate? {
+  Coordinate { value: try line.measure(key), written: line.settings[key] }
 }
 
-fn degrees(line: Line, key: Str, limit: F64) -> F64? {
+fn degrees(line: Line, key: Str, limit: Measure) -> Coordinate? {
   angle = try coordinate(line, key)
-  if angle.abs() > limit {
+  if limit.is_below(angle.value.abs()) {
     fail line.mistake("{key} has to be from -{limit} to {limit}")
   }
 

@@ -1,8 +1,10 @@
-import ./helpers { log, mistakes_in }
+import ./helpers { log, measure, mistakes_in }
 
 fn catalog_of(text: Str) -> Catalog { read(lines.split(log(text))) }
 
 fn mistakes(text: Str) -> Text { mistakes_in(() => _ = catalog_of(text)) }
+
+fn coordinate_of(written: Str) -> Coordinate { Coordinate { value: measure(written), written } }
 
 const described = """
   instrument S1 model=T120
@@ -19,9 +21,9 @@ test "an instrument can be described before its model" {
   expect catalog.stations["SUMT"] == Station {
     code: "SUMT",
     name: "North rim",
-    latitude: -90.0,
-    longitude: 180.0,
-    elevation: -12.5,
+    latitude: coordinate_of("-90"),
+    longitude: coordinate_of("180"),
+    elevation: coordinate_of("-12.5"),
   }
 }
 

@@ -1,7 +1,7 @@
 // Writes the description of each station, and the table of conversion factors.
 import csv
 import json { Json, RawJson }
-import ./catalog { Station }
+import ./catalog { Coordinate, Station }
 import ./chain { Fault, Stage }
 import ./equipment { Kind }
 import ./history { History }
@@ -50,11 +50,21 @@ pub data StageEntry {
 StationEntry is Json
 
 pub fn station_json(station: Station, timelines: Map<Text, Timeline>) -> Text {
-  Station { code, name, latitude, longitude, elevation } = station
-  channels = channel_entries(timelines)
-  entry = StationEntry { station: code, name, latitude, longitude, elevation, channels }
+  entry = StationEntry {
+    station: station.code,
+    name: station.name,
+    latitude: as_float(station.latitude),
+    longitude: as_float(station.longitude),
+    elevation: as_float(station.elevation),
+    channels: channel_entries(timelines),
+  }
+
   "{json.pretty(json.encode(entry))}\n"
 }
+
+// A station's file spells a coordinate as JSON spells a float. So it has 0.00001 and -0.0 where the
+// export, which prints the Measure, has 1e-5 and 0.
+fn as_float(coordinate: Coordinate?) -> F64? { (try coordinate).written.to_float() }
 
 fn channel_entries(timelines: Map<Text, Timeline>) -> List<ChannelEntry> {
   // Each channel is listed once, with an entry for each of its periods.

@@ -174,12 +174,7 @@ fn exported_station(
   }
 
   station = catalog.stations[code]
-  position = Position {
-    latitude: coordinate(station.latitude),
-    longitude: coordinate(station.longitude),
-    elevation: coordinate(station.elevation),
-  }
-
+  position = position_of(station) else panic("a station with a missing coordinate was refused")
   channels = timelines.keys().sorted().map(name => {
     periods = timelines[name].periods.map(period => exported_period(period, position, catalog))
     (location, channel_code) = location_and_code(name, default_location)
@@ -198,9 +193,12 @@ fn location_and_code(name: Text, default_location: Code?) -> (Text, Text) {
   (default_location else "", name)
 }
 
-fn coordinate(given: F64?) -> Measure {
-  number = given else panic("a station with a missing coordinate was refused")
-  Measure.of_float(number) else panic("only finite numbers are read")
+fn position_of(station: Station) -> Position? {
+  Position {
+    latitude: (try station.latitude).value,
+    longitude: (try station.longitude).value,
+    elevation: (try station.elevation).value,
+  }
 }
 
 // From the earliest start to the latest end, which is none while a period is open.

@@ -5,6 +5,16 @@ import ./numbers { LongNumber }
 // No 64-bit float prints with more decimal places than this.
 const places = 400
 
+// These are kept in a table, since working one out would take longer than reading a whole line.
+type PowersOfTen { by_exponent: List<big.Integer> }
+  claim every n, power in @by_exponent { power.value() == big.power(10, n) }
+
+fn PowersOfTen.up_to(last: Size) -> PowersOfTen {
+  PowersOfTen { by_exponent: List.filled_by(last + 1, n => big.Integer.from_int(10).pow(n)) }
+}
+
+const powers_of_ten = PowersOfTen.up_to(2 * places)
+
 // A number that's worth units × 10^-places. All have the same scale, so equal ones are `==` however
 // they were worked out.
 pub type Measure { units: big.Integer }
@@ -28,7 +38,7 @@ pub fn Measure.read(text: Str) -> Measure? { Measure.of_float(try text.to_float(
 fn Measure.of_digits(digits: Int, exponent: Int) -> Measure {
   claim result.value() == digits * big.power(10, places + exponent)
 
-  Measure { units: big.Integer.from_int(10).pow(places + exponent).mul_int(digits) }
+  Measure { units: powers_of_ten.by_exponent[places + exponent].mul_int(digits) }
 }
 
 pub fn Measure.plus(self, other: Measure) -> Measure {
@@ -42,6 +52,8 @@ pub fn Measure.minus(self, other: Measure) -> Measure {
 
   Measure { units: @units.sub(other.units) }
 }
+
+pub fn Measure.abs(self) -> Measure { Measure { units: @units.abs() } }
 
 pub fn Measure.is_below(self, other: Measure) -> Bool {
   claim result == (@value() < other.value())
