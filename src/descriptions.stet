@@ -21,9 +21,8 @@ data StationEntry {
 
 data ChannelEntry { channel: Text, periods: List<PeriodEntry> }
 
-// Both kinds of file are written from these, and so is the export. Numbers are RawJson so that they
-// keep every digit.
-pub data PeriodEntry {
+// Both kinds of file are written from these. Numbers are RawJson so that they keep every digit.
+data PeriodEntry {
   start: Text,
   end: Text?,
   sample_rate: RawJson,
@@ -37,7 +36,7 @@ pub data PeriodEntry {
   stages: List<StageEntry>,
 }
 
-pub data StageEntry {
+data StageEntry {
   kind: Kind,
   model: Text,
   serial: Text,
@@ -105,7 +104,7 @@ pub fn factors_csv(history: History) -> Text {
   writer.take_text()
 }
 
-pub fn period_entry(period: Period) -> PeriodEntry {
+fn period_entry(period: Period) -> PeriodEntry {
   // A period has a factor and a sensitivity if its chain is sound, and otherwise a problem.
   claim (result.conversion_factor is not none) == chain.is_sound(period.setup.stages)
   claim (result.sensitivity is not none) == chain.is_sound(period.setup.stages)
@@ -153,7 +152,7 @@ fn json_number<T: Shown>(number: T) -> RawJson {
 }
 
 // Whether the entry has this period's own times, rate, direction, depth, stages and figures.
-pub spec fn PeriodEntry.describes(self, period: Period) -> Bool {
+spec fn PeriodEntry.describes(self, period: Period) -> Bool {
   stages = period.setup.stages
   @start == time_text(period.start)
     and (if period.end is some(end) { @end == time_text(end) } else { @end is none })

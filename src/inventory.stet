@@ -1,9 +1,9 @@
 // Works out what the export says of each station and period, or why it can't be made.
 import ./catalog { Catalog, Station }
-import ./descriptions { PeriodEntry }
+import ./chain { Response, Stage }
 import ./history { History }
 import ./measures { Measure }
-import ./timeline { Period, Timeline }
+import ./timeline { Period, Setup, Timeline }
 import ./times { time_text }
 
 const code_characters = ascii_set_where(c => c is 'A'..='Z' | '0'..='9')
@@ -29,9 +29,14 @@ pub data Position { latitude: Measure, longitude: Measure, elevation: Measure }
 // The name is the log's, and the location and code are what it's exported as.
 pub data ExportedChannel { name: Text, location: Text, code: Text, periods: List<ExportedPeriod> }
 
-// The entry is the one that a build's files are written from. The frequency is the sensor's, and
-// only matters if there's a sensitivity.
-pub data ExportedPeriod { entry: PeriodEntry, position: Position, frequency: Measure }
+pub data ExportedPeriod {
+  start: Moment,
+  end: Moment?,
+  setup: Setup,
+  response: Response,
+  position: Position,
+  frequency: Measure,  // the sensor's, which only matters if there's a sensitivity
+}
 
 pub data Unexportable { problems: List<Text> }
 
@@ -226,7 +231,10 @@ fn exported_period(period: Period, station: Position, catalog: Catalog) -> Expor
   claim result.describes(period, station)
 
   ExportedPeriod {
-    entry: descriptions.period_entry(period),
+    start: period.start,
+    end: period.end,
+    setup: period.setup,
+    response: chain.response(period.setup.stages),
     position: Position { ..station, elevation: station.elevation.minus(period.setup.depth) },
     frequency: catalog.model_of(period.setup.stages[0].link.serial).frequency,
   }
@@ -319,8 +327,21 @@ spec fn ExportedStation.covers(self, timelines: Map<Text, Timeline>) -> Bool {
 spec fn ExportedPeriod.describes(self, period: Period, station: Position) -> Bool {
   opaque
 
-  @entry.describes(period)
+  @start == period.start
+    and @end == period.end
+    and @setup == period.setup
+    and is_response_of(@response, period.setup.stages)
     and @position.latitude == station.latitude
     and @position.longitude == station.longitude
     and @position.elevation.value() == station.elevation.value() - period.setup.depth.value()
+}
+
+// A sound chain has the product of its gains, as in a build. Any other has only its first fault.
+spec fn is_response_of(response: Response, stages: [Stage]) -> Bool {
+  match response {
+    :converts(conversion) => chain.is_sound(stages)
+      and conversion.unit == stages.first()?.input_unit
+      and conversion.sensitivity.is_product_of(stages.map(stage => stage.gain))
+    :faulty(fault) => not chain.is_sound(stages) and chain.is_first_fault(fault, stages)
+  }
 }

@@ -1,4 +1,5 @@
 // Angles, lengths and frequencies, which add exactly: 2890.1 less 0.3 is 2889.8.
+// numbers.stet says which type to use for which figure.
 import big
 import ./numbers { LongNumber }
 

@@ -1,4 +1,13 @@
 // Decimal numbers, which multiply exactly: a gain of 0.1 and one of 3 make 0.3.
+//
+// A figure has one of three types, from when it's read until it's printed:
+// - `Number` for a gain or a sample rate. It's never zero, and is only ever multiplied.
+// - `LongNumber` for what's worked out from Numbers: a sensitivity or a conversion factor.
+// - `measures.Measure` for an angle, a length, a coordinate or a frequency. It may be zero, and can
+//   be added and compared.
+//
+// Nothing is worked out in floats. They only serve to read a number's text, and to spell a
+// coordinate in a station's file.
 part proofs/numbers
 
 import big

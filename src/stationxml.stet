@@ -1,8 +1,9 @@
 // Lays out an inventory as FDSN StationXML 1.2, whose schema sets the order of the elements.
-import ./descriptions { StageEntry }
+import ./chain { Conversion, Stage }
 import ./equipment { Kind }
 import ./inventory { Code, ExportedChannel, ExportedPeriod, ExportedStation, Inventory, Position }
 import ./measures { Measure }
+import ./timeline { Setup }
 import ./times { time_text }
 import ./xml_writer { Attribute, Writer }
 
@@ -34,31 +35,36 @@ fn add_station(edit parent: Writer, station: ExportedStation) {
 }
 
 fn add_channel(edit parent: Writer, channel: ExportedChannel, period: ExportedPeriod) {
-  entry = period.entry
+  Setup { rate, stages, direction, depth } = period.setup
   attributes: List<Attribute> = [
     ("code", channel.code),
     ("locationCode", channel.location),
-    ("startDate", entry.start),
-    ("endDate", entry.end),
+    ("startDate", time_text(period.start)),
+    ("endDate", period.end.map(end => time_text(end))),
   ]
 
   parent.element("Channel", attributes, xml => {
-    if entry.problem is some(problem) {
-      xml.element("Comment", [], comment => comment.leaf("Value", problem))
+    if period.response is :faulty(fault) {
+      xml.element("Comment", [], comment => comment.leaf("Value", "{fault}"))
     }
 
     add_position(edit xml, period.position)
-    xml.leaf("Depth", entry.depth?.json() else "0")
-    if entry.azimuth is some(azimuth) { xml.leaf("Azimuth", azimuth.json()) }
-    if entry.dip is some(dip) { xml.leaf("Dip", dip.json()) }
-    xml.leaf("SampleRate", entry.sample_rate.json())
-    add_equipment(edit xml, "Sensor", entry.stages, :sensor)
-    add_equipment(edit xml, "DataLogger", entry.stages, :recorder)
-    add_equipment(edit xml, "Equipment", entry.stages, :amplifier)
-    if entry.sensitivity is some(sensitivity) and entry.unit is some(unit) {
-      xml.element("Response", [], response => {
-        add_sensitivity(edit response, sensitivity.json(), period.frequency, unit)
-      })
+    xml.leaf("Depth", "{depth}")
+    if direction is some(found) {
+      xml.leaf("Azimuth", "{found.azimuth}")
+      xml.leaf("Dip", "{found.dip}")
+    }
+
+    xml.leaf("SampleRate", "{rate}")
+    add_equipment(edit xml, "Sensor", stages, :sensor)
+    add_equipment(edit xml, "DataLogger", stages, :recorder)
+    add_equipment(edit xml, "Equipment", stages, :amplifier)
+    if period.response is :converts(conversion) {
+      xml.element(
+        "Response",
+        [],
+        inner => add_sensitivity(edit inner, conversion, period.frequency),
+      )
     }
   })
 }
@@ -70,21 +76,21 @@ fn add_position(edit xml: Writer, position: Position) {
 }
 
 // Adds an element for each stage of this kind.
-fn add_equipment(edit parent: Writer, tag: Literal, stages: [StageEntry], kind: Kind) {
+fn add_equipment(edit parent: Writer, tag: Literal, stages: [Stage], kind: Kind) {
   for stage in stages {
     if stage.kind != kind { continue }
     parent.element(tag, [], xml => {
       xml.leaf("Model", stage.model)
-      xml.leaf("SerialNumber", stage.serial)
+      xml.leaf("SerialNumber", stage.link.serial)
     })
   }
 }
 
-fn add_sensitivity(edit parent: Writer, value: Str, frequency: Measure, unit: Str) {
+fn add_sensitivity(edit parent: Writer, conversion: Conversion, frequency: Measure) {
   parent.element("InstrumentSensitivity", [], xml => {
-    xml.leaf("Value", value)
+    xml.leaf("Value", "{conversion.sensitivity}")
     xml.leaf("Frequency", "{frequency}")
-    xml.element("InputUnits", [], units => units.leaf("Name", unit))
+    xml.element("InputUnits", [], units => units.leaf("Name", conversion.unit))
     xml.element("OutputUnits", [], units => units.leaf("Name", "count"))
   })
 }
