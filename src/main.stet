@@ -4,8 +4,9 @@ import error
 import io
 import printf
 import system
+import ./export_checks { Unexportable }
 import ./history { History }
-import ./inventory { Code, Unexportable }
+import ./inventory { Code }
 import ./lines { LogFile, Mistakes }
 import ./output
 import ./permissions { Obstacle }

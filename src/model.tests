@@ -4,6 +4,7 @@ import csv
 import json { Json }
 import random { Rng }
 import ./descriptions
+import ./export_checks { Unexportable }
 import ./helpers { described_log, mistakes_in }
 import ./history { History }
 import ./instruments
@@ -475,7 +476,7 @@ fn Span.in_export(self, location: Text?) -> Text {
 // Leaves out the document's first two lines, and its layout.
 fn compare_export(found: History, spans: [Span], location: inventory.Code?) {
   if has_overlap(spans, location) {
-    expect inventory.of(found, location) fails inventory.Unexportable { .. }
+    expect inventory.of(found, location) fails Unexportable { .. }
     return
   }
 
