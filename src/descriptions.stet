@@ -105,11 +105,6 @@ pub fn factors_csv(history: History) -> Text {
 }
 
 fn period_entry(period: Period) -> PeriodEntry {
-  // A period has a factor and a sensitivity if its chain is sound, and otherwise a problem.
-  claim (result.conversion_factor is not none) == chain.is_sound(period.setup.stages)
-  claim (result.sensitivity is not none) == chain.is_sound(period.setup.stages)
-  claim (result.problem is none) == chain.is_sound(period.setup.stages)
-
   claim result.describes(period)
 
   Setup { rate, stages, direction, depth } = period.setup
@@ -151,7 +146,8 @@ fn json_number<T: Shown>(number: T) -> RawJson {
   RawJson.read_json("{number}") else panic("numbers print as JSON")
 }
 
-// Whether the entry has this period's own times, rate, direction, depth, stages and figures.
+// Whether the entry has this period's own times, rate, direction, depth and stages. It has a factor
+// and a sensitivity if its chain is sound, and otherwise a problem.
 spec fn PeriodEntry.describes(self, period: Period) -> Bool {
   stages = period.setup.stages
   @start == time_text(period.start)

@@ -37,7 +37,6 @@ pub fn Timeline.new() -> Timeline { Timeline {} }
 
 // Says what the setup is from `now` on, which is none while the channel isn't recorded.
 pub fn Timeline.update(edit self, now: Moment, take setup: Setup?) {
-  require if @periods.last() is some(last) { (last.end else last.start) < now }
   proved require @last_changed_before(now)
 
   claim @last_changed_by(now)
