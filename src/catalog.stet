@@ -1,7 +1,7 @@
 // The models, instruments and stations that a log describes.
 import ./directions { Dip, Direction }
 import ./equipment { Kind, Link, Model, Serial }
-import ./lines { Line, Mistake, Place }
+import ./lines { FileLine, Line, Mistake }
 import ./measures { Measure }
 
 pub data Station {
@@ -22,7 +22,7 @@ pub type Catalog {
 
   // Where each name was described. Names are in lower case here, since two that differ only in case
   // would share a file on some disks.
-  places: Map<(Category, Text), Place> = Map(),
+  described_at: Map<(Category, Text), FileLine> = Map(),
 }
 
 type Category = model | instrument | station
@@ -140,11 +140,11 @@ fn Catalog.new_name(edit self, line: Line, category: Category) -> Text {
   [word] = line.operands else fail line.misuse()
   name = line.name(word)
   key = (category, name.lower_ascii())
-  if @places.get(key) is some(place) {
-    fail line.mistake("{category.name} {name} is already described at {place}")
+  if @described_at.get(key) is some(other) {
+    fail line.mistake("{category.name} {name} is already described at {other}")
   }
 
-  @places[key] = line.place
+  @described_at[key] = line.written_at
   name
 }
 

@@ -45,7 +45,7 @@ test "in any other case, a date means midnight" {
     calibration 2025-03-01 T1:N gain=1100 note="Another path"
     """)
   other = log("visit 2025-01-01 EAST\nplace T1 azimuth=10", "other")
-  expect events_of(day + other).map(event => "{event.place}").join(" ")
+  expect events_of(day + other).map(event => "{event.written_at}").join(" ")
     == "log:2 log:7 other:2 log:4 log:9 log:11 log:13 log:12"
 }
 
@@ -133,7 +133,7 @@ test "a placing is compared even with one that its own file overrides" {
 test "two files may agree on a placing, and within one the later wins" {
   visit = "visit 2025-01-01 EAST\nplace T1"
   files = files_of(["{visit} depth=2", "{visit} azimuth=40 depth=2.0\n{visit} azimuth=12"])
-  expect events_of(files).map(event => "{event.place}") == ["0:2", "1:2", "1:4"]
+  expect events_of(files).map(event => "{event.written_at}") == ["0:2", "1:2", "1:4"]
 }
 
 // The first two are the same visit.
@@ -198,9 +198,9 @@ test "each placing that contradicts an earlier file is refused, or else their or
   for file, rows in drawn {
     var placed = List<(Text, Drawn)>()
     for index, row in rows { placed.push(("{file}:{2 * index + 2}", row)) }
-    for (place, row) in placed {
+    for (written_at, row) in placed {
       others = earlier.filter(other => other.1.contradicts(row)).map(other => other.0)
-      if not others.is_empty() { expected.push((place, others)) }
+      if not others.is_empty() { expected.push((written_at, others)) }
     }
 
     earlier += placed
@@ -209,9 +209,10 @@ test "each placing that contradicts an earlier file is refused, or else their or
   files = files_of_placings(drawn)
   found = mistakes_in(() => _ = events_of(files))
   expect found.lines().size == expected.size
-  for index, (place, others) in expected {
+  for index, (written_at, others) in expected {
     mistake = found.lines()[index]
-    expect mistake.starts_with("{place}: ") and others.any(other => mistake.ends_with(" {other}"))
+    expect mistake.starts_with("{written_at}: ")
+      and others.any(other => mistake.ends_with(" {other}"))
   }
 
   if expected.is_empty() {

@@ -3,7 +3,7 @@ import ./catalog { Catalog }
 import ./conflicts { EarlierLines }
 import ./directions { Azimuth }
 import ./equipment { Link, Serial }
-import ./lines { Line, Place }
+import ./lines { FileLine, Line }
 import ./measures { Measure }
 import ./numbers { Number }
 import ./site { Recording }
@@ -23,7 +23,7 @@ pub data Placing { azimuth: Azimuth?, depth: Measure? }
 
 pub type Action = calibrate(Link, gain: Number) | work(station: Text, Step)
 
-pub data Event { time: Moment, place: Place, note: Text?, action: Action }
+pub data Event { time: Moment, written_at: FileLine, note: Text?, action: Action }
 
 pub data Visit { time: Moment, station: Text, note: Text? }
 
@@ -43,13 +43,14 @@ pub fn read(log: [Line], catalog: Catalog) -> List<Event> {
       open_visit = :closed
       Calibration { time, link, gain, note } = read_calibration(line, catalog)
       earlier.add_calibration(line, time, link)
-      events.push(Event { time, place: line.place, note, action: :calibrate(link, gain) })
+      events.push(Event { time, written_at: line.written_at, note, action: :calibrate(link, gain) })
     }
     :visit => {
-      open_visit = :faulty(line.place.file)  // It stays so if either of the next two calls fails.
+      // It stays so if either of the next two calls fails.
+      open_visit = :faulty(line.written_at.file)
       visit = read_visit(line, catalog)
       earlier.add_visit(line, visit)
-      open_visit = :open(line.place.file, visit)
+      open_visit = :open(line.written_at.file, visit)
     }
     :install | :remove | :swap | :place | :plug | :unplug | :record | :stop => {
       found = open_visit.visit_of(line)
@@ -58,7 +59,7 @@ pub fn read(log: [Line], catalog: Catalog) -> List<Event> {
         if step is :place(serial, placing) { earlier.add_placing(line, visit, serial, placing) }
 
         Visit { time, station, note } = visit
-        events.push(Event { time, place: line.place, note, action: :work(station, step) })
+        events.push(Event { time, written_at: line.written_at, note, action: :work(station, step) })
       }
     }
   })
@@ -76,8 +77,8 @@ pub spec fn are_in_order(events: [Event]) -> Bool {
 // Returns none if the visit's own line has a mistake, which its steps aren't blamed for.
 fn OpenVisit.visit_of(self, step: Line) -> read Visit? {
   match self {
-    :open(file, visit) if file == step.place.file => visit
-    :faulty(file) if file == step.place.file => none
+    :open(file, visit) if file == step.written_at.file => visit
+    :faulty(file) if file == step.written_at.file => none
     else => fail step.mistake("{step.keyword.name} has to follow a visit, or another of its steps")
   }
 }

@@ -16,7 +16,7 @@ test "events are in order of time, and then as they were written" {
     visit 2024-01-01 EAST
       install S1
     """))
-  expect events.map(event => event.place.line) == [5, 2, 2, 3]
+  expect events.map(event => event.written_at.line) == [5, 2, 2, 3]
   expect events[1].action == :work("EAST", :remove("S1")) and events[1].note == "Ash"
   expect events[2].action == :work("EAST", :remove("R1"))
   expect events[3].action is :calibrate(Link { serial: "S1", path: "Z" }, _)

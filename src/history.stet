@@ -81,7 +81,7 @@ fn replay(take dated: List<Event>, take described: Catalog) -> History {
     }
 
     network.apply(event.action, described) catch refusal {
-      fail Mistakes { list: [event.place.mistake("{refusal} ({time_text(event.time)})")] }
+      fail Mistakes { list: [event.written_at.mistake("{refusal} ({time_text(event.time)})")] }
     }
 
     proof affects_one_station(networks[at], event.action, network, described)

@@ -19,7 +19,7 @@ pub fn records(history: History) -> Map<Serial, Record> {
   claim every serial, _ in history.catalog.model_names { result.has(serial) }
 
   // A record ends with the instrument where the replay left it.
-  claim are_placed_as_in(result, history.networks[history.events.size])
+  claim have_stations_as_in(result, history.networks[history.events.size])
 
   // All through each period that it lists, the instrument was at that station, and so at no other.
   claim are_true_to(result, history)
@@ -33,7 +33,7 @@ pub fn records(history: History) -> Map<Serial, Record> {
   }
 
   for at, event in history.events {
-    invariant are_placed_as_in(found, history.networks[at])
+    invariant have_stations_as_in(found, history.networks[at])
     invariant every _, record in found { record.duties.is_empty() }
     invariant every serial, _ in history.catalog.model_names { found.has(serial) }
 
@@ -44,14 +44,14 @@ pub fn records(history: History) -> Map<Serial, Record> {
   }
 
   for each in history.periods().sorted_by(it => it.period.start) {
-    invariant are_placed_as_in(found, history.networks[history.events.size])
+    invariant have_stations_as_in(found, history.networks[history.events.size])
     invariant are_true_to(found, history)
     invariant every serial, _ in history.catalog.model_names { found.has(serial) }
 
     proof has_its_instruments(history, each.station, each.channel, each.period)
     Period { start, end, setup } = each.period
     for stage in setup.stages {
-      invariant are_placed_as_in(found, history.networks[history.events.size])
+      invariant have_stations_as_in(found, history.networks[history.events.size])
       invariant are_true_to(found, history)
       invariant every serial, _ in history.catalog.model_names { found.has(serial) }
 
@@ -77,9 +77,9 @@ fn add_event(
   before: ProofOnly<Network>,
   after: ProofOnly<Network>,
 ) {
-  proved require are_placed_as_in(found, before) and before.moves_to(event.action, after)
+  proved require have_stations_as_in(found, before) and before.moves_to(event.action, after)
 
-  claim are_placed_as_in(found, after)
+  claim have_stations_as_in(found, after)
   claim every serial: Serial { found.get(serial)?.duties == (old found).get(serial)?.duties }
 
   match event.action {
@@ -152,7 +152,7 @@ fn section(title: Str, take columns: List<Text>, rows: [List<Text>]) -> Text {
   "{title}:\n{unicode.format_table(table, [])}"
 }
 
-spec fn are_placed_as_in(found: Map<Serial, Record>, network: Network) -> Bool {
+spec fn have_stations_as_in(found: Map<Serial, Record>, network: Network) -> Bool {
   every serial, record in found { record.station == network.whereabouts.get(serial) }
 }
 

@@ -6,8 +6,8 @@ import ./times
 import ./words
 
 pub data LogFile { name: Text, contents: List<u8> }
-pub data Place { file: Text, line: Int }
-pub data Mistake { place: Place, message: Text }
+pub data FileLine { file: Text, line: Int }
+pub data Mistake { written_at: FileLine, message: Text }
 pub data Mistakes { list: List<Mistake> }
 
 // A word that may be given is in brackets.
@@ -29,7 +29,12 @@ pub table Keyword | usage: Str {
   stop            | "CHANNEL..."
 }
 
-pub data Line { place: Place, keyword: Keyword, operands: List<Text>, settings: Map<Text, Text> }
+pub data Line {
+  written_at: FileLine,
+  keyword: Keyword,
+  operands: List<Text>,
+  settings: Map<Text, Text>,
+}
 
 const name_characters = ascii_set_where(c => c.is_letter() or c.is_digit() or c is '.' | '-' | '_')
 
@@ -39,7 +44,7 @@ pub fn split(files: [LogFile]) -> List<Line> {
   for file in files {
     contents = file.contents.strip_prefix("\u{feff}") else file.contents[..]
     for index, bytes in contents.split('\n').list() {
-      line = split_line(Place { file: file.name, line: index + 1 }, bytes) catch mistake {
+      line = split_line(FileLine { file: file.name, line: index + 1 }, bytes) catch mistake {
         mistakes.push(mistake)
         continue
       }
@@ -53,9 +58,9 @@ pub fn split(files: [LogFile]) -> List<Line> {
 }
 
 // Returns the last line, if it has no line end.
-pub fn LogFile.unended_line(self) -> Place? {
+pub fn LogFile.unended_line(self) -> FileLine? {
   if @contents.is_empty() or @contents.ends_with("\n") { return none }
-  Place { file: @name, line: @contents.count(byte => byte == '\n') + 1 }
+  FileLine { file: @name, line: @contents.count(byte => byte == '\n') + 1 }
 }
 
 // Carries on past a line with a mistake, and then fails with all that were found.
@@ -72,13 +77,13 @@ fn fail_if_any(take mistakes: List<Mistake>) {
   if not mistakes.is_empty() { fail Mistakes { list: mistakes } }
 }
 
-fn split_line(place: Place, bytes: [u8]) -> Line? {
-  text = bytes.utf8() else fail place.mistake("this line isn't UTF-8")
-  found = words.split(text.trim_suffix("\r")) catch e { fail place.mistake(e.message) }
+fn split_line(written_at: FileLine, bytes: [u8]) -> Line? {
+  text = bytes.utf8() else fail written_at.mistake("this line isn't UTF-8")
+  found = words.split(text.trim_suffix("\r")) catch e { fail written_at.mistake(e.message) }
   first = try found.first()
-  keyword = Keyword.from_name(first) else fail place.mistake("a line can't begin with {first}")
+  keyword = Keyword.from_name(first) else fail written_at.mistake("a line can't begin with {first}")
 
-  var line = Line { place, keyword, operands: [], settings: Map() }
+  var line = Line { written_at, keyword, operands: [], settings: Map() }
   for word in found[1..] {
     (key, some(value)) = word.cut('=') else {
       line.operands.push(word)
@@ -86,7 +91,7 @@ fn split_line(place: Place, bytes: [u8]) -> Line? {
     }
 
     if not keyword.takes(key) { fail line.misuse("unexpected {key}=") }
-    if line.settings.has(key) { fail place.mistake("{key}= is given twice") }
+    if line.settings.has(key) { fail written_at.mistake("{key}= is given twice") }
     line.settings[key] = value
   }
 
@@ -97,9 +102,11 @@ fn Keyword.takes(self, key: Str) -> Bool {
   @usage.words().any(word => word.trim_prefix("[").starts_with("{key}="))
 }
 
-pub fn Place.mistake(self, take message: Text) -> Mistake { Mistake { place: self, message } }
+pub fn FileLine.mistake(self, take message: Text) -> Mistake {
+  Mistake { written_at: self, message }
+}
 
-pub fn Line.mistake(self, take message: Text) -> Mistake { @place.mistake(message) }
+pub fn Line.mistake(self, take message: Text) -> Mistake { @written_at.mistake(message) }
 
 pub fn Line.misuse(self, problem: Str = "wrong number of words") -> Mistake {
   @mistake("{problem}, expected: {@keyword.name} {@keyword.usage}")
@@ -141,10 +148,10 @@ pub fn Line.time(self, word: Str) -> Moment {
   times.read(word) else fail @mistake("{word} isn't a time such as 2024-03-09 or 2024-03-09T14:30")
 }
 
-pub Place is Shown {
+pub FileLine is Shown {
   fn text(self) -> Text { "{@file}:{@line}" }
 }
 
 pub Mistake is Shown {
-  fn text(self) -> Text { "{@place}: {@message}" }
+  fn text(self) -> Text { "{@written_at}: {@message}" }
 }

@@ -7,7 +7,7 @@ test "a line has a keyword, operands and settings" {
   text = "\u{feff}# A comment\r\n\r\n  visit 2024-03-09 note=\"Pu'u #2 = ash\" SUMT # Another\r\n"
   expect split(log(text)) == [
     Line {
-      place: Place { file: "log", line: 3 },
+      written_at: FileLine { file: "log", line: 3 },
       keyword: :visit,
       operands: ["2024-03-09", "SUMT"],
       settings: Map.of_pairs([("note", "Pu'u #2 = ash")]),

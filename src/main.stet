@@ -50,8 +50,8 @@ fn read_log(log: cli.File) -> LogFile {
   file = LogFile { name: "{log}", contents: io.read(log.path()) }
 
   // This isn't a mistake, since some editors save whole files that way.
-  if file.unended_line() is some(place) {
-    warning = "{place}: warning: this line has no line end, so the file may be cut off"
+  if file.unended_line() is some(last) {
+    warning = "{last}: warning: this line has no line end, so the file may be cut off"
     io.print_error(printf.replace_control_chars(warning))
   }
 

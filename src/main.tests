@@ -86,7 +86,7 @@ test "a mistake in a log exits with 1, and a log that can't be read with 2" with
 test "every command refuses a date out of order, a pasted space and placings that disagree"
     with scenarios {
   command = each("check", "build --out o", "stationxml --network VO")
-  (log, place, named) = each(
+  (log, written_at, named) = each(
     ("visit 2025-01-01T10:00 RIM\nplace T-0533 depth=1\nvisit 2025-01-01 RIM", "b:3", "b:1"),
     ("calibration 2025-01-01T10:00 L-88 gain=1\ncalibration 2025-01-01 L-88 gain=2", "b:2", "b:1"),
     ("sensor Q input=m/s\u{a0}frequency=5 output=V gain=1", "b:1", "U+00A0"),
@@ -97,7 +97,7 @@ test "every command refuses a date out of order, a pasted space and placings tha
     write_file("b", "{log}\n")
     refused = run_command("{command} equipment visits a b")
     expect refused is CommandResult { exit_code: 1, stdout: "", .. }
-    expect refused.stderr.starts_with("{place}: ") and refused.stderr.contains(named)
+    expect refused.stderr.starts_with("{written_at}: ") and refused.stderr.contains(named)
     expect read_file("o/factors.csv") is none
   })
 }
