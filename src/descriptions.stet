@@ -7,7 +7,7 @@ import ./equipment { Kind }
 import ./history { History }
 import ./measures
 import ./numbers { LongNumber }
-import ./timeline { Period, Setup, Timeline }
+import ./timeline { Period, Setup, Timelines }
 import ./times { time_text }
 
 data StationEntry {
@@ -48,7 +48,7 @@ data StageEntry {
 
 StationEntry is Json
 
-pub fn station_json(station: Station, timelines: Map<Text, Timeline>) -> Text {
+pub fn station_json(station: Station, timelines: Timelines) -> Text {
   entry = StationEntry {
     station: station.code,
     name: station.name,
@@ -65,7 +65,7 @@ pub fn station_json(station: Station, timelines: Map<Text, Timeline>) -> Text {
 // export, which prints the Measure, has 1e-5 and 0.
 fn as_float(coordinate: Coordinate?) -> F64? { (try coordinate).written.to_float() }
 
-fn channel_entries(timelines: Map<Text, Timeline>) -> List<ChannelEntry> {
+fn channel_entries(timelines: Timelines) -> List<ChannelEntry> {
   // Each channel is listed once, with an entry for each of its periods.
   claim result.map(entry => entry.channel) == timelines.keys().sorted()
   claim every entry in result {

@@ -16,7 +16,7 @@ fn sample() -> History {
 
 test "a station's file has its channels in order, and each period's stages" {
   found = sample()
-  written = station_json(found.catalog.stations["RIM"], found.timelines["RIM"])
+  written = station_json(found.catalog.stations["RIM"], found.timelines_by_station["RIM"])
   expected = [
     `{"station":"RIM","name":"The \"rim\"","latitude":-8.25,"channels":[`,
     `{"channel":"EHZ","periods":[{"start":"2024-01-01T00:00:00Z","end":"2024-02-01T10:30:00Z",`,
@@ -45,7 +45,7 @@ test "a station's file spells a coordinate as JSON spells a float, and keeps the
   )
   key = each("latitude", "longitude", "elevation")
   found = history.read(described_log("station RIM {key}={written}"))
-  expect station_json(found.catalog.stations["RIM"], found.timelines["RIM"])
+  expect station_json(found.catalog.stations["RIM"], found.timelines_by_station["RIM"])
     .contains("\"{key}\": {spelled},\n")
 }
 
@@ -62,7 +62,7 @@ test "a period has its azimuth and dip if it has them, and its depth unless that
       plug {sensor} R1:1
       record X R1:1 rate=1
     """))
-  written = station_json(found.catalog.stations["EAST"], found.timelines["EAST"])
+  written = station_json(found.catalog.stations["EAST"], found.timelines_by_station["EAST"])
   next = if sensor == "M1" { `"problem"` } else { `"unit"` }
   expect written.words().list().join("").contains(`"sample_rate":1,` + expected + next)
 }

@@ -1,12 +1,12 @@
 // Finds what keeps a station from being exported, though its log has no mistakes.
 import ./catalog { Station }
 import ./inventory { Code }
-import ./timeline { Timeline }
+import ./timeline { Timelines }
 import ./times { time_text }
 
 pub data Unexportable { problems: List<Text> }
 
-pub fn problems_of(station: Station, timelines: Map<Text, Timeline>) -> List<Text> {
+pub fn problems_of(station: Station, timelines: Timelines) -> List<Text> {
   claim result.is_empty() == is_exportable(station, timelines)
 
   var problems = List<Text>()
@@ -27,11 +27,7 @@ pub fn problems_of(station: Station, timelines: Map<Text, Timeline>) -> List<Tex
 }
 
 // With 00 as the default, HHZ and 00.HHZ become one channel, whose periods mustn't overlap.
-pub fn clashes(
-  station: Text,
-  timelines: Map<Text, Timeline>,
-  default_location: Code?,
-) -> List<Text> {
+pub fn clashes(station: Text, timelines: Timelines, default_location: Code?) -> List<Text> {
   claim result.is_empty() == has_no_clash(timelines, default_location)
 
   location = default_location else return []
@@ -53,7 +49,7 @@ pub fn clashes(
   problems
 }
 
-pub spec fn is_exportable(station: Station, timelines: Map<Text, Timeline>) -> Bool {
+pub spec fn is_exportable(station: Station, timelines: Timelines) -> Bool {
   has_position(station) and every channel, _ in timelines { is_usable(channel) }
 }
 
@@ -64,12 +60,12 @@ spec fn has_position(station: Station) -> Bool {
 spec fn is_usable(channel: Text) -> Bool { channel.count(".") <= 1 and not channel.ends_with(".") }
 
 // Whether no channel is recorded at the same time as one that has the default before its name.
-pub spec fn has_no_clash(timelines: Map<Text, Timeline>, default_location: Code?) -> Bool {
+pub spec fn has_no_clash(timelines: Timelines, default_location: Code?) -> Bool {
   location = default_location else return true
   every name, _ in timelines { is_apart_from_twin(timelines, name, location) }
 }
 
-spec fn is_apart_from_twin(timelines: Map<Text, Timeline>, name: Text, location: Code) -> Bool {
+spec fn is_apart_from_twin(timelines: Timelines, name: Text, location: Code) -> Bool {
   if name.has('.') { return true }
   ours = timelines.get(name) else return true
   every twin, theirs in timelines {

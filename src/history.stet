@@ -7,16 +7,15 @@ import ./events { Event }
 import ./lines { LogFile, Mistakes }
 import ./network { Network, affects_one_station }
 import ./numbers { Number }
-import ./timeline { Period, Setup, Timeline }
+import ./timeline { Period, Setup, Timeline, Timelines }
 import ./times { time_text }
 
-// By station, and then by channel.
-type Timelines = Map<Text, Map<Text, Timeline>>
+type TimelinesByStation = Map<Text, Timelines>
 
 pub type History {
   pub readonly catalog: Catalog,
   pub readonly events: List<Event>,
-  pub readonly timelines: Timelines,
+  pub readonly timelines_by_station: TimelinesByStation,
 
   // The network before each event, and then after the last.
   pub readonly networks: ProofOnly<List<Network>>,
@@ -27,7 +26,9 @@ pub type History {
   // At any time, each channel's period holds the setup that the events up to then leave it with.
   claim every done in 0..=@events.size {
     every time: Moment {
-      if is_between(time, @events, done) { agree(@timelines, time, @networks[done], @catalog) }
+      if is_between(time, @events, done) {
+        agree(@timelines_by_station, time, @networks[done], @catalog)
+      }
     }
   }
 
@@ -53,30 +54,30 @@ fn replay(take dated: List<Event>, take described: Catalog) -> History {
     identical(result.events, old dated) and identical(result.catalog, old described)
   }
 
-  var network = Network.new(), timelines = Timelines(), stale = Set<Text>()
+  var network = Network.new(), by_station = TimelinesByStation(), stale = Set<Text>()
   spec var networks: List<Network> = [network]
   for station, _ in described.stations {
-    invariant every _, channels in timelines { channels.is_empty() }
+    invariant every _, timelines in by_station { timelines.is_empty() }
 
-    timelines[station] = Map()
+    by_station[station] = Map()
   }
 
   for at, event in dated {
     invariant is_replay(networks, dated[..at], described) and identical(networks[at], network)
     invariant stale.is_empty() or (0 < at < dated.size and dated[at - 1].time == dated[at].time)
     invariant if dated.get(at) is some(next) {
-      every _, channels in timelines { last_changed_before(channels, next.time) }
+      every _, timelines in by_station { last_changed_before(timelines, next.time) }
     }
 
     invariant every done in 0..at {
       every time: Moment {
-        if is_between(time, dated, done) { agree(timelines, time, networks[done], described) }
+        if is_between(time, dated, done) { agree(by_station, time, networks[done], described) }
       }
     }
 
     invariant every time: Moment, station: Text, channel: Text {
       if (at == 0 or dated[at - 1].time <= time) and not stale.has(station) {
-        network.has_setup(station, channel, described, setup_at(timelines, station, channel, time))
+        network.has_setup(station, channel, described, setup_at(by_station, station, channel, time))
       }
     }
 
@@ -91,12 +92,17 @@ fn replay(take dated: List<Event>, take described: Catalog) -> History {
     // Channels are traced only after all of a moment's events, so that the wiring halfway through a
     // visit never becomes a period.
     if dated.get(at + 1)?.time != event.time {
-      trace_stations(edit timelines, event.time, network, stale, described)
+      trace_stations(edit by_station, event.time, network, stale, described)
       stale = Set()
     }
   }
 
-  History { catalog: described, events: dated, timelines, networks: proof_only(networks) }
+  History {
+    catalog: described,
+    events: dated,
+    timelines_by_station: by_station,
+    networks: proof_only(networks),
+  }
 }
 
 // In order of station, channel and time.
@@ -108,10 +114,10 @@ pub fn History.periods(self) -> List<ChannelPeriod> {
   }
 
   var periods = List<ChannelPeriod>()
-  for station, channels in @timelines {
+  for station, timelines in @timelines_by_station {
     invariant every each in periods { @has_period(each.station, each.channel, each.period) }
 
-    for channel, timeline in channels {
+    for channel, timeline in timelines {
       invariant every name: Text, period: Period {
         if @has_period(station, name, period) and not _rest.has(name) {
           lists(periods, station, name, period)
@@ -127,44 +133,45 @@ pub fn History.periods(self) -> List<ChannelPeriod> {
 }
 
 fn trace_stations(
-  edit timelines: Timelines,
+  edit by_station: TimelinesByStation,
   now: Moment,
   network: Network,
   stations: Set<Text>,
   described: Catalog,
 ) {
-  proved require every _, channels in timelines { last_changed_before(channels, now) }
+  proved require every _, timelines in by_station { last_changed_before(timelines, now) }
 
-  claim every _, channels in timelines { last_changed_by(channels, now) }
+  claim every _, timelines in by_station { last_changed_by(timelines, now) }
   claim every time: Moment, station: Text, channel: Text {
-    setup = setup_at(timelines, station, channel, time)
+    setup = setup_at(by_station, station, channel, time)
     if now <= time and stations.has(station) {
       network.has_setup(station, channel, described, setup)
     } else {
-      setup == setup_at(old timelines, station, channel, time)
+      setup == setup_at(old by_station, station, channel, time)
     }
   }
 
   for station in stations {
-    invariant every code, channels in timelines {
-      last_changed_by(channels, now) and (not _rest.has(code) or last_changed_before(channels, now))
+    invariant every code, timelines in by_station {
+      last_changed_by(timelines, now)
+        and (not _rest.has(code) or last_changed_before(timelines, now))
     }
 
     invariant every time: Moment, code: Text, channel: Text {
-      setup = setup_at(timelines, code, channel, time)
+      setup = setup_at(by_station, code, channel, time)
       if now <= time and stations.has(code) and not _rest.has(code) {
         network.has_setup(code, channel, described, setup)
       } else {
-        setup == setup_at(old timelines, code, channel, time)
+        setup == setup_at(old by_station, code, channel, time)
       }
     }
 
-    trace_channels(edit timelines[station], now, network, station, described)
+    trace_channels(edit by_station[station], now, network, station, described)
   }
 }
 
 fn trace_channels(
-  edit timelines: Map<Text, Timeline>,
+  edit timelines: Timelines,
   now: Moment,
   network: Network,
   station: Text,
@@ -227,8 +234,8 @@ pub spec fn History.done_by(self, time: Moment) -> Int {
 pub spec fn History.network_at(self, time: Moment) -> Network { @networks[@done_by(time)] }
 
 spec fn History.periods_of(self, station: Text, channel: Text) -> [Period] {
-  channels = @timelines.get(station) else return []
-  found = channels.get(channel) else return []
+  timelines = @timelines_by_station.get(station) else return []
+  found = timelines.get(channel) else return []
   found.periods
 }
 
@@ -251,25 +258,35 @@ pub spec fn is_between(time: Moment, dated: [Event], done: Int) -> Bool {
 }
 
 // Whether every channel's period at this time holds the setup that it has in the network.
-spec fn agree(timelines: Timelines, time: Moment, network: Network, described: Catalog) -> Bool {
+spec fn agree(
+  by_station: TimelinesByStation,
+  time: Moment,
+  network: Network,
+  described: Catalog,
+) -> Bool {
   every station: Text, channel: Text {
-    network.has_setup(station, channel, described, setup_at(timelines, station, channel, time))
+    network.has_setup(station, channel, described, setup_at(by_station, station, channel, time))
   }
 }
 
-spec fn last_changed_before(timelines: Map<Text, Timeline>, time: Moment) -> Bool {
+spec fn last_changed_before(timelines: Timelines, time: Moment) -> Bool {
   every _, timeline in timelines { timeline.last_changed_before(time) }
 }
 
-spec fn last_changed_by(timelines: Map<Text, Timeline>, time: Moment) -> Bool {
+spec fn last_changed_by(timelines: Timelines, time: Moment) -> Bool {
   every _, timeline in timelines { timeline.last_changed_by(time) }
 }
 
-spec fn setup_at(timelines: Timelines, station: Text, channel: Text, time: Moment) -> Setup? {
-  channel_setup_at(try timelines.get(station), channel, time)
+spec fn setup_at(
+  by_station: TimelinesByStation,
+  station: Text,
+  channel: Text,
+  time: Moment,
+) -> Setup? {
+  channel_setup_at(try by_station.get(station), channel, time)
 }
 
-spec fn channel_setup_at(timelines: Map<Text, Timeline>, channel: Text, time: Moment) -> Setup? {
+spec fn channel_setup_at(timelines: Timelines, channel: Text, time: Moment) -> Setup? {
   (try timelines.get(channel)).setup_at(time)
 }
 

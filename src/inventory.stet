@@ -6,7 +6,7 @@ import ./chain { Response, Stage }
 import ./export_checks { Unexportable, has_no_clash, is_exportable }
 import ./history { History }
 import ./measures { Measure }
-import ./timeline { Period, Setup, Timeline }
+import ./timeline { Period, Setup, Timelines }
 
 const code_characters = ascii_set_where(c => c is 'A'..='Z' | '0'..='9')
 
@@ -46,7 +46,7 @@ pub fn of(history: History, default_location: Code? = none) -> Inventory {
   claim if succeeds {
     result.stations.map(station => station.code) == recorded_stations(history)
       and every station in result.stations {
-        history.timelines.get(station.code) is some(timelines)
+        history.timelines_by_station.get(station.code) is some(timelines)
           and station.covers(timelines)
           and is_span(station.start, station.end, timelines)
       }
@@ -73,12 +73,13 @@ pub fn of(history: History, default_location: Code? = none) -> Inventory {
   // Nor does it let anyone who looks up a station, a location, a code and a time find two channels.
   claim if succeeds and default_location is not none {
     every station in result.stations {
-      history.timelines.get(station.code) is some(timelines) and station.is_unambiguous(timelines)
+      history.timelines_by_station.get(station.code) is some(timelines)
+        and station.is_unambiguous(timelines)
     }
   }
 
   // An export is refused exactly if one of those stations can't be exported.
-  claim succeeds == every code, timelines in history.timelines {
+  claim succeeds == every code, timelines in history.timelines_by_station {
     timelines.is_empty()
       or history.catalog.stations.get(code) is some(station)
         and is_exportable(station, timelines)
@@ -87,8 +88,8 @@ pub fn of(history: History, default_location: Code? = none) -> Inventory {
 
   codes = recorded_stations(history)
   problems = codes.flat_map(code => {
-    export_checks.problems_of(history.catalog.stations[code], history.timelines[code])
-      + export_checks.clashes(code, history.timelines[code], default_location)
+    export_checks.problems_of(history.catalog.stations[code], history.timelines_by_station[code])
+      + export_checks.clashes(code, history.timelines_by_station[code], default_location)
   })
 
   if not problems.is_empty() { fail Unexportable { problems } }
@@ -97,21 +98,26 @@ pub fn of(history: History, default_location: Code? = none) -> Inventory {
   Inventory {
     created: changes.max() else Moment.epoch(),
     stations: codes.map(code => {
-      exported_station(code, history.timelines[code], history.catalog, default_location)
+      exported_station(code, history.timelines_by_station[code], history.catalog, default_location)
     }),
   }
 }
 
 fn recorded_stations(history: History) -> List<Text> {
-  claim every code, timelines in history.timelines { result.has(code) == not timelines.is_empty() }
+  claim every code, timelines in history.timelines_by_station {
+    result.has(code) == not timelines.is_empty()
+  }
+
   claim every code in result { result.count_of(code) == 1 }
 
-  history.timelines.keys().sorted().filter(code => not history.timelines[code].is_empty())
+  history.timelines_by_station.keys()
+    .sorted()
+    .filter(code => not history.timelines_by_station[code].is_empty())
 }
 
 fn exported_station(
   code: Text,
-  timelines: Map<Text, Timeline>,
+  timelines: Timelines,
   catalog: Catalog,
   default_location: Code?,
 ) -> ExportedStation {
@@ -160,7 +166,7 @@ fn position_of(station: Station) -> Position? {
 }
 
 // From the earliest start to the latest end, which is none while a period is open.
-fn span(timelines: Map<Text, Timeline>) -> (Moment, Moment?) {
+fn span(timelines: Timelines) -> (Moment, Moment?) {
   claim is_span(result.0, result.1, timelines)
 
   times = timelines.values().flat_map(timeline => timeline.periods.map(it => (it.start, it.end)))

@@ -368,8 +368,10 @@ fn compare_station_files(found: History, spans: [Span]) {
       ChannelInFile { channel: run[0].channel.text, periods: run.map(span => span.in_file()) }
     })
 
-    written =
-      descriptions.station_json(found.catalog.stations[code.text], found.timelines[code.text])
+    written = descriptions.station_json(
+      found.catalog.stations[code.text],
+      found.timelines_by_station[code.text],
+    )
     expect json.decode<StationFile>(written) == StationFile { station: code.text, channels }
   }
 }

@@ -60,7 +60,7 @@ fn add_files(edit tree: TreeWriter, history: History) -> List<Text> {
 
   add_file(edit tree, edit names, "factors.csv", descriptions.factors_csv(history))
   for code, station in history.catalog.stations {
-    contents = descriptions.station_json(station, history.timelines[code])
+    contents = descriptions.station_json(station, history.timelines_by_station[code])
     add_file(edit tree, edit names, "stations/{code}.json", contents)
   }
 

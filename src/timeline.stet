@@ -33,6 +33,9 @@ pub type Timeline { pub readonly periods: List<Period> = [] }
     @periods[i - 1].end != @periods[i].start or @periods[i - 1].setup != @periods[i].setup
   }
 
+// One station's timelines, by channel.
+pub type Timelines = Map<Text, Timeline>
+
 pub fn Timeline.new() -> Timeline { Timeline {} }
 
 // Says what the setup is from `now` on, which is none while the channel isn't recorded.

@@ -87,7 +87,7 @@ pub proof fn begins_at_changes(
     station,
     channel,
     was,
-    setup_at(history.timelines, station, channel, earlier),
+    setup_at(history.timelines_by_station, station, channel, earlier),
   )
   network.has_one_setup(
     history.network_at(now),
@@ -95,9 +95,10 @@ pub proof fn begins_at_changes(
     station,
     channel,
     has,
-    setup_at(history.timelines, station, channel, now),
+    setup_at(history.timelines_by_station, station, channel, now),
   )
-  if history.timelines.get(station) is some(channels) and channels.get(channel) is some(found) {
+  if history.timelines_by_station.get(station) is some(timelines)
+      and timelines.get(channel) is some(found) {
     timeline.begins_at_changes(found, earlier, now)
   }
 }
@@ -113,7 +114,7 @@ proof fn holds_setup(history: History, time: Moment, station: Text, channel: Tex
 
   claim history.network_at(time).has_setup(station, channel, history.catalog, period.setup)
 
-  prove agree(history.timelines, time, history.network_at(time), history.catalog)
+  prove agree(history.timelines_by_station, time, history.network_at(time), history.catalog)
 }
 
 proof fn keeps_calibrations(history: History, done: Int) {

@@ -7,7 +7,7 @@ spec fn is_exported_as(name: Text, default_location: Code?, location: Text, code
 }
 
 // Whether channels that are exported under the same location and code never overlap.
-spec fn ExportedStation.is_unambiguous(self, timelines: Map<Text, Timeline>) -> Bool {
+spec fn ExportedStation.is_unambiguous(self, timelines: Timelines) -> Bool {
   every one in @channels {
     every other in @channels { can_be_told_apart(one, other, timelines) }
   }
@@ -16,7 +16,7 @@ spec fn ExportedStation.is_unambiguous(self, timelines: Map<Text, Timeline>) -> 
 spec fn can_be_told_apart(
   one: ExportedChannel,
   other: ExportedChannel,
-  timelines: Map<Text, Timeline>,
+  timelines: Timelines,
 ) -> Bool {
   if one.name != other.name and one.location == other.location and one.code == other.code {
     timelines.get(one.name) is some(ours)
@@ -26,7 +26,7 @@ spec fn can_be_told_apart(
 }
 
 // Whether every period lies between these times, and some period reaches each of them.
-spec fn is_span(start: Moment, end: Moment?, timelines: Map<Text, Timeline>) -> Bool {
+spec fn is_span(start: Moment, end: Moment?, timelines: Timelines) -> Bool {
   (every _, timeline in timelines {
     every period in timeline.periods {
       start <= period.start and if end is some(last) { period.end is some(time) and time <= last }
@@ -41,7 +41,7 @@ spec fn is_span(start: Moment, end: Moment?, timelines: Map<Text, Timeline>) -> 
 }
 
 // Whether it lists each channel once, and each of a channel's periods once and in order.
-spec fn ExportedStation.covers(self, timelines: Map<Text, Timeline>) -> Bool {
+spec fn ExportedStation.covers(self, timelines: Timelines) -> Bool {
   @channels.map(channel => channel.name) == timelines.keys().sorted()
     and every channel in @channels {
       timelines.get(channel.name) is some(timeline)
@@ -74,7 +74,7 @@ spec fn is_response_of(response: Response, stages: [Stage]) -> Bool {
 
 // Two names are only exported alike if one of them is the other with the default before it.
 proof fn twins_are_apart(
-  timelines: Map<Text, Timeline>,
+  timelines: Timelines,
   default_location: Code?,
   one: ExportedChannel,
   other: ExportedChannel,
