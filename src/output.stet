@@ -107,15 +107,30 @@ fn read_permissions(path: Path) -> Permissions {
   Permissions {
     mode: details.mode,
     group: details.group,
-    access: read_list(folder, "system.posix_acl_access"),
-    passed_on: read_list(folder, "system.posix_acl_default"),
+    access: read_access_list(folder, "system.posix_acl_access"),
+    passed_on: read_access_list(folder, "system.posix_acl_default"),
   }
 }
 
-fn read_list(folder: io.Folder, attribute: Str) -> List<Entry> {
+fn read_access_list(folder: io.Folder, attribute: Str) -> List<Entry> {
   match FileInfo.get_attribute(folder.handle, attribute) {
-    :ok(bytes) => permissions.read_list(bytes) else fail folder.error("", :unsupported)
+    :ok(bytes) => decode_access_list(bytes) else fail folder.error("", :unsupported)
     :failed(:missing | :unsupported) => []
     :failed(reason) => fail folder.error("", reason)
   }
+}
+
+// Linux keeps a list as a version, and then eight bytes for each entry.
+fn decode_access_list(bytes: [u8]) -> List<Entry>? {
+  if bytes.le32(0) != 2 { return none }
+  var entries = List<Entry>()
+  for chunk in bytes[4..].chunks(8) {
+    entries.push(Entry {
+      kind: try chunk.le16(0),
+      rights: try chunk.le16(2),
+      id: try chunk.le32(4),
+    })
+  }
+
+  entries
 }

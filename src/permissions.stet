@@ -1,4 +1,5 @@
 // Works out whether a folder's permissions would survive its being replaced by a new one.
+// `output` reads them, since this module may not use files.
 //
 // The new folder is made with the old one's bits for the group and others, and all of the owner's.
 // It gets the rest from the folder above, as any new folder does.
@@ -25,21 +26,6 @@ pub table Obstacle | message: Str {
   own_list         | "doesn't have the access list that a new folder would get in its place"
   other_group      | "has an access list, and isn't of the group that a new folder would get"
   changed          | "had them changed during the build"
-}
-
-// Reads the attribute in which Linux keeps a list: a version, and then eight bytes for each entry.
-pub fn read_list(bytes: [u8]) -> List<Entry>? {
-  if bytes.le32(0) != 2 { return none }
-  var entries = List<Entry>()
-  for chunk in bytes[4..].chunks(8) {
-    entries.push(Entry {
-      kind: try chunk.le16(0),
-      rights: try chunk.le16(2),
-      id: try chunk.le32(4),
-    })
-  }
-
-  entries
 }
 
 // Returns none if the new folder would have the same permissions, or would only lose to the umask.
