@@ -1,6 +1,6 @@
 # A gain is in output units for each input unit. A recorder's output is counts.
-sensor    T120   input=m/s output=V  gain=1200 paths=Z,N,E
-sensor    L4C    input=m/s output=V  gain=171  paths=Z
+sensor    T120   input=m/s output=V  gain=1200 paths=Z,N,E axes=0/-90,0/0,90/0
+sensor    L4C    input=m/s output=V  gain=171  paths=Z     axes=0/-90
 sensor    INFRA  input=Pa  output=mV gain=0.4
 amplifier PRE30  input=V   output=V  gain=30
 amplifier PRE-MV input=mV  output=V  gain=0.1

@@ -1,5 +1,6 @@
 visit 2023-03-14T09:30 RIM note="First installation"
   install T-0417 D-101
+  place T-0417 azimuth=12 depth=1.5
   plug T-0417:Z D-101:1
   plug T-0417:N D-101:2
   plug T-0417:E D-101:3

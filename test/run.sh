@@ -9,6 +9,9 @@ grep -qF '12 periods, 2 with no conversion factor' printed
 "$PROGRAM" build "$example/equipment.txt" "$example/visits.txt" --out history > printed
 grep -qxF 'FLNK,BDF,2023-07-19T10:15:00Z,,50,Pa,16000,6.25e-5,' history/factors.csv
 
+"$PROGRAM" stationxml "$example/equipment.txt" "$example/visits.txt" --network VO > printed
+grep -qF '<Azimuth>102</Azimuth>' printed
+
 # A second build replaces the first, and gives the same files whichever log comes first.
 cp -R history first
 "$PROGRAM" build "$example/visits.txt" "$example/equipment.txt" --out history > printed
