@@ -99,7 +99,8 @@ fn split_line(written_at: FileLine, bytes: [u8]) -> Line? {
 }
 
 fn Keyword.takes(self, key: Str) -> Bool {
-  @usage.words().any(word => word.trim_prefix("[").starts_with("{key}="))
+  prefix = "{key}="
+  @usage.words().any(word => word.trim_prefix("[").starts_with(prefix))
 }
 
 pub fn FileLine.mistake(self, take message: Text) -> Mistake {
